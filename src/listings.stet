@@ -1,7 +1,7 @@
 // What a store shows for a book, the changes to it, and how two changes combine into one.
 import json { Json }
 
-type Yuan = Decimal(2)
+pub type Yuan = Decimal(2)
 pub type Price = Yuan where it >= 0, "can't be negative"
 pub type Name = Text where not it.is_blank(), "can't be blank"
 

@@ -1,0 +1,119 @@
+// The outbox of one book at one store: what's confirmed, what's in flight and what's waiting.
+import json { Json }
+import ./listings { Change, Listing, after }
+
+// Whether a store takes a price by itself, or only as part of a whole record.
+pub type Accepts = fields | records
+
+pub Accepts is Json
+
+// `revision` counts the editors' changes, up to the last one that `change` includes.
+pub data Delivery is Json { revision: Size, change: Change }
+
+pub data Rejection is Json { change: Change, reason: Text }
+
+pub type Pair {
+  pub readonly revision: Size = 0,
+  // The result of all the editors' changes, made one by one.
+  pub readonly wanted: Listing? = none,
+  pub readonly confirmed: Listing? = none,
+  // It may have reached the store, so it stays as it is until the store answers.
+  pub readonly in_flight: Delivery? = none,
+  // All the changes since then, combined.
+  pub readonly waiting: Change? = none,
+  // It's kept until the store confirms a later delivery.
+  pub readonly rejected: Rejection? = none,
+}
+  // What's pending takes the store to the wanted listing. Only a rejection can leave it short.
+  claim if @rejected is none or @in_flight is not none {
+    after(@waiting, after(@in_flight?.change, @confirmed)) == @wanted
+  }
+  claim if @waiting is some(change) { leads_to(change, @wanted) }
+  // After a rejection, nothing that's sent depends on what the store has.
+  claim @rejected is none or @in_flight?.change is not some(:price(_))
+
+pub Pair is Json
+
+fn leads_to(change: Change, wanted: Listing?) -> Bool {
+  match change {
+    :list(listing) => wanted == listing
+    :price(price) => wanted?.price == price
+    :withdraw => wanted is none
+  }
+}
+
+pub fn Pair.new() -> Pair { Pair {} }
+
+pub fn Pair.is_pending(self) -> Bool { @in_flight is not none or @waiting is not none }
+
+// Whether a listing has been attempted since the store last confirmed a withdrawal. A rejected one
+// counts, since an earlier attempt at it may have got through.
+fn Pair.was_attempted(self) -> Bool {
+  @confirmed is not none or @in_flight is not none or @rejected is not none
+}
+
+// Queues an editor's change. Returns false, and does nothing, for the price of an unlisted book.
+pub fn Pair.add(edit self, change: Change) -> Bool {
+  claim result == (change is not :price(_) or old @wanted is not none)
+  claim if result { @wanted == after(change, old @wanted) } else { self == old self }
+  claim @in_flight == old @in_flight and @confirmed == old @confirmed
+
+  cancels_out = change is :withdraw and not @was_attempted()
+  match change {
+    :list(listing) => @wanted = listing
+    :price(price) => @wanted = Listing { ..(@wanted else return false), price }
+    :withdraw => @wanted = none
+  }
+
+  @revision += 1
+  @waiting = if cancels_out { none } else { listings.combine(@waiting, change) }
+  true
+}
+
+// Returns what to send next, which is in flight from then on.
+pub fn Pair.start(edit self, accepts: Accepts) -> Delivery? {
+  claim result == @in_flight and (result is not none) == (old self).is_pending()
+  claim if old @in_flight is not none { self == old self }
+  claim if old @in_flight is none and accepts is :records { result?.change is not some(:price(_)) }
+  claim @confirmed == old @confirmed
+
+  if @in_flight is not none { return @in_flight }
+  var change = try @waiting
+
+  // After a rejection, the store may not have the listing that a price would apply to.
+  if change is :price(_) and (accepts is :records or @rejected is not none) {
+    change = :list(@wanted else panic("a price only waits for a book that's listed"))
+  }
+
+  @in_flight = Delivery { revision: @revision, change }
+  @waiting = none
+  @in_flight
+}
+
+// Records that the store has carried out the delivery that's in flight.
+pub fn Pair.confirm(edit self) {
+  require @in_flight is not none
+  claim @confirmed == after(old @in_flight?.change, old @confirmed)
+
+  match @in_flight.take()?.change else panic("a delivery is in flight") {
+    :list(listing) => @confirmed = listing
+    :price(price) => @confirmed = @confirmed.map(listing => Listing { ..listing, price })
+    :withdraw => {
+      @confirmed = none
+
+      // Any listing that came between the two withdrawals was never attempted.
+      if @waiting is some(:withdraw) { @waiting = none }
+    }
+  }
+
+  @rejected = none
+}
+
+// Records that the store won't carry out the delivery that's in flight, so it isn't sent again.
+pub fn Pair.reject(edit self, reason: Str) {
+  require @in_flight is not none
+  claim @confirmed == old @confirmed and @waiting == old @waiting
+
+  delivery = @in_flight.take() else panic("a delivery is in flight")
+  @rejected = Rejection { change: delivery.change, reason }
+}

@@ -1,0 +1,96 @@
+import json
+import ./listings { Price }
+
+fn novel(price: Price) -> Listing { Listing { title: "红楼梦", author: "曹雪芹", price } }
+
+fn Pair.add_all(edit self, changes: [Change]) {
+  for change in changes { expect @add(change) }
+}
+
+// Sends all that's pending to a store that confirms everything, and returns what was sent.
+fn Pair.drain(edit self, accepts: Accepts) -> List<Change> {
+  var sent = List<Change>()
+  while @start(accepts) is some(delivery) {
+    sent.push(delivery.change)
+    @confirm()
+  }
+
+  sent
+}
+
+fn listed() -> Pair {
+  var pair = Pair.new()
+  pair.add_all([:list(novel(59.70))])
+  _ = pair.drain(:fields)
+  pair
+}
+
+test "a store that accepts fields gets just the last price" {
+  var pair = listed()
+  pair.add_all([:price(49.00), :price(45.00)])
+  expect pair.drain(:fields) == [:price(45.00)] and pair.confirmed == novel(45.00)
+}
+
+test "a store that only accepts records gets the whole listing with the last price" {
+  var pair = listed()
+  pair.add_all([:price(49.00), :price(45.00)])
+  expect pair.drain(:records) == [:list(novel(45.00))] and pair.confirmed == novel(45.00)
+}
+
+test "a listing that was never attempted cancels out with its withdrawal" {
+  var pair = Pair.new()
+  pair.add_all([:list(novel(59.70)), :price(49.00), :withdraw])
+  expect not pair.is_pending()
+}
+
+test "a listing that got no answer is sent again, and then withdrawn" {
+  var pair = Pair.new()
+  pair.add_all([:list(novel(59.70))])
+  first_attempt = pair.start(:fields)
+  pair.add_all([:price(49.00), :withdraw])
+  expect pair.start(:fields) == first_attempt
+  expect pair.drain(:fields) == [:list(novel(59.70)), :withdraw]
+}
+
+test "a corrected listing doesn't cancel the withdrawal of a book that's on sale" {
+  var pair = listed()
+  pair.add_all([:withdraw, :list(novel(49.00)), :withdraw])
+  expect pair.drain(:fields) == [:withdraw]
+}
+
+test "a listing between two withdrawals is dropped once the first is confirmed" {
+  var pair = listed()
+  pair.add_all([:withdraw])
+  _ = pair.start(:fields)
+  pair.add_all([:list(novel(49.00)), :withdraw])
+  expect pair.drain(:fields) == [:withdraw]
+}
+
+test "after a rejected listing, a price goes as a whole record, and a withdrawal is sent" {
+  var pair = Pair.new()
+  pair.add_all([:list(novel(0.01))])
+  _ = pair.start(:fields)
+  pair.reject("too cheap")
+  expect not pair.is_pending() and pair.rejected?.reason == "too cheap"
+
+  var withdrawn = copy pair
+  withdrawn.add_all([:withdraw])
+  expect withdrawn.drain(:fields) == [:withdraw]
+
+  pair.add_all([:price(49.00)])
+  expect pair.drain(:fields) == [:list(novel(49.00))] and pair.rejected is none
+}
+
+test "an unlisted book can't be priced" {
+  var pair = listed()
+  pair.add_all([:withdraw])
+  expect not pair.add(:price(49.00))
+}
+
+test "a saved pair that would send the wrong price isn't read" {
+  var pair = listed()
+  pair.add_all([:price(49.00)])
+  saved = json.encode(pair)
+  expect json.try_decode<Pair>(saved) == pair
+  expect json.try_decode<Pair>(saved.replace(`{"price":49.00}`, `{"price":48.00}`)) is none
+}
