@@ -29,8 +29,8 @@ pub type Pair {
     after(@waiting, after(@in_flight?.change, @confirmed)) == @wanted
   }
   claim if @waiting is some(change) { leads_to(change, @wanted) }
-  // After a rejection, nothing that's sent depends on what the store has.
-  claim @rejected is none or @in_flight?.change is not some(:price(_))
+  // A price is only sent by itself to a store that's known to have the listing.
+  claim if @in_flight?.change is some(:price(_)) { @confirmed is not none and @rejected is none }
 
 pub Pair is Json
 
@@ -48,7 +48,7 @@ pub fn Pair.is_pending(self) -> Bool { @in_flight is not none or @waiting is not
 
 // Whether a listing has been attempted since the store last confirmed a withdrawal. A rejected one
 // counts, since an earlier attempt at it may have got through.
-fn Pair.was_attempted(self) -> Bool {
+pub fn Pair.was_attempted(self) -> Bool {
   @confirmed is not none or @in_flight is not none or @rejected is not none
 }
 

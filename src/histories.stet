@@ -1,0 +1,125 @@
+// The spec's three rules, proved for every history of one book at one store.
+//
+// A History plays any events against a real Pair and a model of a store. Its claims hold after each
+// event, however many there are. The program doesn't use this module.
+import ./listings { Change, Listing }
+import ./pairs { Accepts, Delivery, Pair }
+
+pub type Event =
+  | edit_listing(Change)
+  // A sender runs the command. Whether the store carries it out isn't known until it answers.
+  | attempt(accepts: Accepts, is_carried_out: Bool)
+  | confirmation
+  | rejection
+
+pub type History {
+  pair: Pair = Pair.new(),
+  // The editors' changes, oldest first.
+  edits: List<Change> = [],
+  // What a store would show if it had been sent each of those.
+  one_by_one: Listing? = none,
+  // Every attempt, oldest first.
+  sent: List<Delivery> = [],
+  // What the store really shows.
+  shown: Listing? = none,
+  // Whether the store has carried out the delivery that's in flight.
+  has_arrived: Bool = false,
+  // Whether a listing has been attempted, and no withdrawal since.
+  needs_withdrawal: Bool = false,
+}
+  // Combining changes gives the same final listing as sending them one by one.
+  claim if not @pair.is_pending() and @pair.rejected is none {
+    @shown == @one_by_one and @pair.confirmed == @shown
+  }
+
+  // An older price is never sent after a newer one: each attempt has the price of one of the edits,
+  // and those edits are in order.
+  claim every delivery in @sent {
+    1 <= delivery.revision <= @edits.size
+      and price_in(delivery.change) == price_in(@edits[delivery.revision - 1])
+  }
+  claim every i in 1..@sent.size { @sent[i - 1].revision <= @sent[i].revision }
+
+  // If a withdrawn book's listing was attempted, the withdrawal is still to be sent.
+  claim if @needs_withdrawal and @one_by_one is none { @pair.waiting is some(:withdraw) }
+
+  // The harm, from a reader's side: once all is sent, no withdrawn book is left on sale unless the
+  // store has rejected its withdrawal.
+  claim if @one_by_one is none and @shown is not none and not @pair.is_pending() {
+    @pair.rejected?.change is some(:withdraw)
+  }
+
+  // The remaining claims tie the Pair to the model, which the proofs of those above need.
+  claim @pair.wanted == @one_by_one and @pair.revision == @edits.size
+  claim if @pair.waiting is some(change) {
+    @edits.size > 0 and price_in(change) == price_in(@edits[@edits.size - 1])
+  }
+  claim if @pair.in_flight is some(delivery) { @sent.last() == delivery } else { not @has_arrived }
+  claim if @has_arrived and @pair.in_flight is some(delivery) {
+    @shown == carried_out(delivery.change, @pair.confirmed)
+  } else {
+    @pair.rejected is not none or @shown == @pair.confirmed
+  }
+  claim if @needs_withdrawal { @pair.was_attempted() }
+  claim if @pair.in_flight is some(delivery) {
+    @needs_withdrawal == (delivery.change is not :withdraw)
+  }
+  claim if @pair.in_flight is none and not @needs_withdrawal and @pair.was_attempted() {
+    @pair.rejected?.change is some(:withdraw)
+  }
+
+fn price_in(change: Change) -> listings.Price? {
+  match change {
+    :list(listing) => listing.price
+    :price(price) => price
+    :withdraw => none
+  }
+}
+
+fn carried_out(change: Change, shown: Listing?) -> Listing? {
+  match change {
+    :list(listing) => listing
+    :price(price) => shown.map(listing => Listing { ..listing, price })
+    :withdraw => none
+  }
+}
+
+pub fn History.new() -> History { History {} }
+
+pub fn History.play(edit self, event: Event) {
+  match event {
+    :edit_listing(change) => if @pair.add(change) {
+      @edits.push(change)
+      @one_by_one = carried_out(change, @one_by_one)
+    }
+    :attempt(accepts, is_carried_out) => if @pair.start(accepts) is some(delivery) {
+      @sent.push(delivery)
+      @needs_withdrawal = delivery.change is not :withdraw
+      if is_carried_out {
+        @shown = carried_out(delivery.change, @shown)
+        @has_arrived = true
+      }
+    }
+    // A store only confirms what it has carried out. But it may reject a repeat of that.
+    :confirmation => if @has_arrived {
+      @pair.confirm()
+      @has_arrived = false
+    }
+    :rejection => if @pair.in_flight is not none {
+      @pair.reject("rejected")
+      @has_arrived = false
+    }
+  }
+}
+
+test "after any history, two more deliveries are enough" (events: List<Event>, accepts: Accepts) {
+  var history = History.new()
+  for event in events { history.play(event) }
+  for _ in 0..2 {
+    history.play(:attempt(accepts, true))
+    history.play(:confirmation)
+  }
+
+  expect not history.pair.is_pending()
+  expect history.shown == history.one_by_one or history.pair.rejected is not none
+}
