@@ -1,0 +1,56 @@
+import ./listings { Listing }
+
+const known: List<StoreName> = ["dangdang", "jd"]
+const novel = Listing { title: "红楼梦", author: "曹雪芹", price: 59.70 }
+
+fn at(seconds: Int) -> Moment { Moment.from_seconds(seconds) }
+
+fn Book.with_one(self, seconds: Int, change: Change, only: StoreName? = none) -> Book {
+  edits = [Edit { change, stores: only.map(store => [store]) }]
+  @with_edits("after {@last_file else "none"}", at(seconds), edits, known)
+}
+
+test "a listing goes to every store, and a price to those that have the book" {
+  book =
+    Book.new().with_one(1, :list(novel)).with_one(2, :withdraw, "jd").with_one(3, :price(49.00))
+  expect book.pairs["dangdang"].wanted?.price == 49.00
+  expect book.pairs["jd"].wanted is none and not book.is_pending("jd")
+}
+
+test "a change that's dated before the latest is refused, and a tie isn't" {
+  book = Book.new().with_one(5, :list(novel), "jd")
+  expect book.with_one(4, :list(novel), "dangdang") fails Refusal.outdated(at(5))
+  expect book.with_one(5, :price(49.00)).pairs["jd"].wanted?.price == 49.00
+}
+
+test "a change needs a known store, and a listing to apply to" {
+  change: Change = each(:price(49.00), :withdraw)
+  expect Book.new().with_one(1, change) fails Refusal.not_listed
+
+  book = Book.new().with_one(1, :list(novel), "jd")
+  expect book.with_one(2, change, "dangdang") fails Refusal.not_listed_at("dangdang")
+  expect book.with_one(2, change, "jdd") fails Refusal.unknown_store("jdd")
+}
+
+test "a rejected withdrawal can be asked for again" {
+  var book = Book.new().with_one(1, :list(novel), "jd")
+  listing = book.start("jd", :fields) else panic("it's pending")
+  expect book.finish("jd", listing, :confirmed, at(2))
+
+  book = book.with_one(3, :withdraw)
+  withdrawal = book.start("jd", :fields) else panic("it's pending")
+  expect book.finish("jd", withdrawal, :rejected("orders are open"), at(4))
+  expect not book.is_pending("jd") and book.with_one(5, :withdraw).is_pending("jd")
+}
+
+test "failures are counted until the store answers" {
+  var book = Book.new().with_one(1, :list(novel))
+  sent = book.start("jd", :fields) else panic("it's pending")
+  for second in 2..=3 {
+    expect book.finish("jd", sent, :no_answer("down"), at(second))
+  }
+
+  expect book.failures["jd"] == Failures { count: 2, at: at(3), reason: "down" }
+  expect book.finish("jd", sent, :confirmed, at(4)) and book.failures.is_empty()
+  expect not book.finish("jd", sent, :confirmed, at(5))
+}
