@@ -56,9 +56,9 @@ pub fn Book.with_edits(self, file: Str, date: Moment, edits: [Edit], stores: [St
   if @last_file == file { return self }
   if @date is some(latest) and date < latest { fail Refusal.outdated(latest) }
 
-  var book = Book { ..self, date, last_file: file }
-  for each_edit in edits {
-    for store in book.targets(each_edit, stores) { book.add(store, each_edit.change) }
+  var book = Book { ..copy self, date, last_file: file }
+  for wish in edits {
+    for store in book.targets(wish, stores) { book.add(store, wish.change) }
   }
 
   book

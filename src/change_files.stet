@@ -10,10 +10,10 @@ pub type StoreNames = List<StoreName> where it.size > 0, "must name a store, or 
 
 // With no `stores`, a listing is for every store, and any other change for those that have the
 // book.
-pub data Edit is Json { change: Change, stores: StoreNames? }
+pub data Edit { change: Change, stores: StoreNames? }
 
 // Each book's edits are in the order that the file has them.
-pub data ChangeFile is Json { date: Moment, edits: Map<Isbn, List<Edit>> }
+pub data ChangeFile { date: Moment, edits: Map<Isbn, List<Edit>> }
 
 data Written is Json { date: Moment, changes: List<Entry> }
 

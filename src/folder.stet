@@ -1,0 +1,57 @@
+// The outbox's own files, which are all in the working folder.
+import io
+import json
+import system
+import ./books { Book }
+import ./change_files { Isbn }
+import ./stores { Stores }
+
+// A file that was read, but whose contents make no sense.
+pub data Damaged { file: Text, reason: Text }
+
+pub Damaged is Shown {
+  fn text(self) -> LogLine { system.unquoted_line("{@file}: {@reason}") }
+}
+
+pub fn create() {
+  io.make_folders("inbox")
+  io.make_folders("state/books")
+  io.make_folders("state/locks")
+  io.make_folders("state/taken")
+}
+
+pub fn load_stores() -> Stores {
+  contents = io.read("stores.json")
+  stores.parse(contents) catch e {
+    // The error's own text hides the store's name, in case it's private.
+    reason = if e.path.is_empty() { "{e}" } else { "{e.path}: {e.reason}" }
+    fail Damaged { file: "stores.json", reason }
+  }
+}
+
+fn book_path(isbn: Isbn) -> Path { "state/books/{isbn}.json" }
+
+fn decode_book(isbn: Isbn, saved: [u8]?) -> Book {
+  json.decode_saved<Book>(saved else return Book.new()) catch e {
+    fail Damaged { file: "state/books/{isbn}.json", reason: "{e}" }
+  }
+}
+
+// A book's file is only ever replaced whole, so it can be read with no lock.
+pub fn load_book(isbn: Isbn) -> Book {
+  saved = io.read(book_path(isbn)) catch io.Error { reason: :missing, .. } { return Book.new() }
+  decode_book(isbn, saved)
+}
+
+// Changes a book durably. Other processes wait for this, but only for as long as the save takes.
+// `change` may be called more than once, and its last result is returned.
+pub fn update_book<R: Owned, E>(isbn: Isbn, change: readonly fn(edit Book) -> R fails E) -> R {
+  var outcome: R? = none
+  io.update(book_path(isbn), saved => {
+    var book = decode_book(isbn, saved)
+    outcome = change(edit book)
+    json.encode(book).into_bytes()
+  })
+
+  take outcome else panic("an update that succeeds has called its function")
+}

@@ -1,0 +1,133 @@
+// Moves changes from the inbox into the books' queues.
+//
+// A file is first moved to state/taken, where editors can't replace it. If all its changes are
+// possible, a plan is saved, and from then on the file will be accepted whatever happens. Each book
+// remembers the last file that changed it, so a plan can be carried out again after a crash.
+import codec
+import io
+import json { Json }
+import sha256
+import system
+import ./change_files { Invalid }
+import ./folder
+import ./inbox
+import ./stores { StoreName }
+
+// It has its own list of stores, since the operator's may change before a crashed run is finished.
+data Plan { file: Text, contents: List<u8>, stores: List<StoreName> }
+
+Plan is Json { is_saved = true }
+
+// Takes every file that's ready. Returns false if any was refused, or couldn't be moved.
+pub fn collect(stores: [StoreName]) -> Bool {
+  _lock = io.lock("state/intake.lock")
+  if unfinished_plan() is some(plan) { carry_out(plan) }
+
+  taken = io.Folder.open_to_edit("state/taken")
+  var all_accepted = true
+  for name in taken.list_names() {
+    // The run that moved it here may have been killed before the move reached the disk.
+    taken.sync()
+    io.sync("inbox")
+    if not accept_or_refuse(taken, name, stores) { all_accepted = false }
+  }
+
+  for arrival in inbox.survey() {
+    if arrival.readiness is :waiting(_) { continue }
+    io.Folder.open_to_edit("inbox").rename_new(arrival.name, arrival.name, into: taken) catch e {
+      if e.reason is :missing { continue }  // Its editor has taken it back.
+      if e.reason is not :denied { fail e }
+      Log.line("can't take {e}")
+      all_accepted = false
+      continue
+    }
+
+    if not accept_or_refuse(taken, arrival.name, stores) { all_accepted = false }
+  }
+
+  all_accepted
+}
+
+// The file is read again here, because it may have been replaced since the survey.
+fn accept_or_refuse(taken: io.Folder, name: Str, stores: [StoreName]) -> Bool {
+  contents = taken.read(name) catch e {
+    if e.reason is not :denied | :link | :is_folder | :not_file { fail e }
+    refuse(taken, name, filed_name(name, Random.bytes(16)), "it can't be read: {e.reason}")
+    return false
+  }
+
+  // A power cut during a move can leave a file under both names, so the same one may come again.
+  file = filed_name(name, contents)
+  if io.exists("accepted/{file}") {
+    Log.line("already accepted {file}")
+  } else {
+    plan = Plan { file, contents, stores }
+    check(plan) catch Invalid { reason } {
+      refuse(taken, name, file, reason)
+      return false
+    }
+
+    carry_out(plan)
+  }
+
+  taken.remove(name)
+  true
+}
+
+// Returns a name that only these contents have, and that's short enough to add to.
+fn filed_name(name: Str, contents: [u8]) -> Text {
+  stem = name.cut_last('.').0.first_bytes(200)
+  "{stem}-{codec.hex(sha256.sha256(contents)[..8])}.json"
+}
+
+fn refuse(taken: io.Folder, name: Str, file: Str, reason: Str) {
+  refused = io.Folder.open_or_create("refused")
+  refused.save("{file}.txt", "{reason}\n")
+  taken.rename(name, file, into: refused)
+  taken.remove(name)  // A rename leaves both names if they're links to one file.
+  Log.line("refused {file}: {system.unquoted_line(reason)}")
+}
+
+// Fails with Invalid unless the whole plan can be carried out. Senders can't change that meanwhile,
+// since it doesn't depend on what has been delivered.
+fn check(plan: Plan) {
+  changes = change_files.parse(plan.contents)
+  if changes.date > Clock.now() { fail Invalid { reason: "it's dated {changes.date}" } }
+
+  for isbn, edits in changes.edits {
+    book = folder.load_book(isbn) catch folder.Damaged(e) { fail Invalid { reason: "{e}" } }
+    _ = book.with_edits(plan.file, changes.date, edits, plan.stores) catch refusal {
+      fail Invalid { reason: "{isbn}: {refusal}" }
+    }
+  }
+}
+
+fn damaged_plan(reason: Str) -> folder.Damaged {
+  folder.Damaged { file: "state/plan.json", reason }
+}
+
+fn unfinished_plan() -> Plan? {
+  saved = io.read("state/plan.json") catch io.Error { reason: :missing, .. } { return none }
+  json.decode_saved<Plan>(saved) catch e { fail damaged_plan("{e}") }
+}
+
+fn carry_out(plan: Plan) {
+  changes = change_files.parse(plan.contents) catch e { fail damaged_plan(e.reason) }
+
+  // An unfinished plan is saved again too, since its first save may not have reached the disk.
+  io.save("state/plan.json", json.encode(plan))
+
+  for isbn, edits in changes.edits {
+    folder.update_book(isbn, (edit book) => {
+      book = book.with_edits(plan.file, changes.date, edits, plan.stores) catch refusal {
+        fail damaged_plan("{isbn}: {refusal}")
+      }
+    })
+  }
+
+  io.sync("state/books")  // A run that was killed may have replaced a book without this.
+  io.make_folders("accepted")
+  io.save("accepted/{plan.file}", plan.contents)
+  io.remove("state/plan.json")
+  Log.line("accepted {plan.file}")
+}
