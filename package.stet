@@ -4,3 +4,6 @@ stet 55 sha384:26ddffcae810c9e652173bd82c143449b901fbec22662ef3d37be99e9c436ea6b
 limits src/main.stet
   may read stores.json
   may edit inbox, accepted, refused, state
+  // The operator chooses the delivery commands, in stores.json, which this program can't edit.
+  may run anything
+  only src/commands may use programs

@@ -5,12 +5,15 @@ import ./listings { Change }
 import ./pairs { Accepts, Delivery, Pair }
 import ./stores { StoreName }
 
-// The attempts at the delivery in flight that ended with no answer, and how the last one did.
-pub data Failures is Json { count: Size, at: Moment, reason: Text }
+// The attempts at the delivery in flight. `failure` is none if the last one is still running, or
+// its sender was killed.
+pub data Attempts is Json { count: Size, failure: Failure? }
+
+pub data Failure is Json { at: Moment, reason: Text }
 
 pub type Book {
   pub readonly pairs: Map<StoreName, Pair> = Map(),
-  pub readonly failures: Map<StoreName, Failures> = Map(),
+  pub readonly attempts: Map<StoreName, Attempts> = Map(),
   // The date and the name of the last file that changed it.
   pub readonly date: Moment? = none,
   pub readonly last_file: Text? = none,
@@ -92,17 +95,20 @@ fn Book.add(edit self, store: StoreName, change: Change) {
   if not pair.add(change) { fail Refusal.not_listed_at(store) }
 }
 
-// Returns what to send to the store next, which is in flight from then on.
-pub fn Book.start(edit self, store: Str, accepts: Accepts) -> Delivery? {
+// Returns what to send to the store next, which is in flight from then on. Counting the attempt
+// means that the book is always saved anew, even if a killed sender's save never reached the disk.
+pub fn Book.start(edit self, store: StoreName, accepts: Accepts) -> Delivery? {
   claim result == @in_flight(store)
   claim if (old self).in_flight(store) is some(delivery) { result == delivery }
 
   edit pair = @pairs.get(store) else return none
-  pair.start(accepts)
+  delivery = try pair.start(accepts)
+  @attempts[store] = Attempts { count: (@attempts.get(store)?.count else 0) + 1, failure: none }
+  delivery
 }
 
-// Records how an attempt ended. Returns false if that delivery isn't the one in flight, which can
-// only be because someone has replaced the book's file meanwhile.
+// Records how an attempt ended. Returns false if the book has no record of it, which can only be
+// because someone has replaced the book's file meanwhile.
 pub fn Book.finish(
   edit self,
   store: StoreName,
@@ -110,7 +116,7 @@ pub fn Book.finish(
   outcome: Outcome,
   now: Moment,
 ) -> Bool {
-  claim result == ((old self).in_flight(store) == sent)
+  claim result == ((old self).in_flight(store) == sent and (old @attempts).has(store))
   claim if result {
     @in_flight(store) == if outcome is :no_answer(_) { sent } else { none }
   }
@@ -122,11 +128,14 @@ pub fn Book.finish(
   edit pair = @pairs.get(store) else return false
   if pair.in_flight != sent { return false }
 
-  earlier = @failures.swap_remove(store)?.count else 0
+  attempts = @attempts.swap_remove(store) else return false
   match outcome {
     :confirmed => pair.confirm()
     :rejected(reason) => pair.reject(reason)
-    :no_answer(reason) => @failures[store] = Failures { count: earlier + 1, at: now, reason }
+    :no_answer(reason) => @attempts[store] = Attempts {
+      ..attempts,
+      failure: Failure { at: now, reason },
+    }
   }
 
   true

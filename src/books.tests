@@ -43,14 +43,19 @@ test "a rejected withdrawal can be asked for again" {
   expect not book.is_pending("jd") and book.with_one(5, :withdraw).is_pending("jd")
 }
 
-test "failures are counted until the store answers" {
+test "attempts are counted until the store answers" {
   var book = Book.new().with_one(1, :list(novel))
   sent = book.start("jd", :fields) else panic("it's pending")
-  for second in 2..=3 {
-    expect book.finish("jd", sent, :no_answer("down"), at(second))
-  }
+  expect book.start("jd", :fields) == sent and book.finish("jd", sent, :no_answer("down"), at(3))
+  expect book.attempts["jd"]
+    == Attempts { count: 2, failure: Failure { at: at(3), reason: "down" } }
+  expect book.start("jd", :fields) == sent and book.finish("jd", sent, :confirmed, at(4))
+  expect book.attempts.is_empty() and not book.finish("jd", sent, :confirmed, at(5))
+}
 
-  expect book.failures["jd"] == Failures { count: 2, at: at(3), reason: "down" }
-  expect book.finish("jd", sent, :confirmed, at(4)) and book.failures.is_empty()
-  expect not book.finish("jd", sent, :confirmed, at(5))
+test "an attempt that the book has no record of isn't finished" {
+  var book = Book.new().with_one(1, :list(novel))
+  sent = book.start("jd", :fields) else panic("it's pending")
+  book.attempts.clear()
+  expect not book.finish("jd", sent, :confirmed, at(2)) and book.in_flight("jd") == sent
 }

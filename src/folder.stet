@@ -4,7 +4,7 @@ import json
 import system
 import ./books { Book }
 import ./change_files { Isbn }
-import ./stores { Stores }
+import ./stores { StoreName, Stores }
 
 // A file that was read, but whose contents make no sense.
 pub data Damaged { file: Text, reason: Text }
@@ -27,6 +27,17 @@ pub fn load_stores() -> Stores {
     reason = if e.path.is_empty() { "{e}" } else { "{e.path}: {e.reason}" }
     fail Damaged { file: "stores.json", reason }
   }
+}
+
+// Takes the lock that a sender holds throughout a delivery, or returns none if another one has it.
+// The system releases it however that sender ends, so it's never left stale.
+pub fn lock_pair(isbn: Isbn, store: StoreName) -> io.Lock? {
+  io.lock("state/locks/{isbn}.{store}", 0s) catch io.Error { reason: :busy, .. } { return none }
+}
+
+pub fn list_books() -> List<Isbn> {
+  names = io.list_names("state/books") catch io.Error { reason: :missing, .. } { return [] }
+  names.filter_map(name => Isbn.of(try name.strip_suffix(".json")))
 }
 
 fn book_path(isbn: Isbn) -> Path { "state/books/{isbn}.json" }

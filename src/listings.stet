@@ -32,3 +32,13 @@ pub fn combine(earlier: Change?, later: Change) -> Change {
     else => later
   }
 }
+
+pub Change is Shown {
+  fn text(self) -> Text {
+    match self {
+      :list(listing) => "list at ¥{listing.price}"
+      :price(price) => "price ¥{price}"
+      :withdraw => "withdraw"
+    }
+  }
+}

@@ -1,0 +1,84 @@
+// Runs a store's delivery command, and works out what its ending means.
+import exec
+import io
+import json { Json }
+import ./books { Outcome }
+import ./change_files { Isbn }
+import ./listings { Price }
+import ./pairs { Delivery }
+import ./stores { Store }
+
+// EX_DATAERR, from sysexits.h. A crash or a network error is unlikely to exit with it by accident.
+const rejected_code = 65
+
+data Message is Json {
+  store: Text,
+  isbn: Text,
+  revision: Int,
+  action: Text,
+  title: Text? = none,
+  author: Text? = none,
+  price: Price? = none,
+}
+
+fn message(store: Str, isbn: Isbn, delivery: Delivery) -> Message {
+  bare = Message { store, isbn, revision: delivery.revision, action: "withdraw" }
+  match delivery.change {
+    :list(book) => Message {
+      ..bare,
+      action: "list",
+      title: book.title,
+      author: book.author,
+      price: book.price,
+    }
+    :price(price) => Message { ..bare, action: "price", price }
+    :withdraw => bare
+  }
+}
+
+pub fn run(name: Str, store: Store, isbn: Isbn, delivery: Delivery, lock: io.Lock) -> Outcome {
+  :ok(lock_copy) = Exec.from_file(lock.file, 0)
+    else return :no_answer("the lock couldn't be passed to the command")
+
+  options = exec.Start {
+    // Even if this sender is killed, the pair stays locked until the command and all that it
+    // started have ended. Otherwise one of them could deliver an old price after the next sender's.
+    group: :tree(1s),
+    extra_fds: [lock_copy.id()],
+    input_permit: exec.any_input(),
+  }
+
+  result = exec.run_streaming(
+    exec.any_program(store.command[0], store.command[1..]),
+    options,
+    timeout: Duration.from_seconds(store.timeout_seconds),
+    input: "{json.encode(message(name, isbn, delivery))}\n".bytes,
+    stop: exec.StopOptions { grace: 1s },
+    on_output: _ => {},
+  ) catch e {
+    if e.result.status is :exited(0) | :timed_out | :not_runnable | :failed(_) {
+      return :no_answer("{e}")
+    }
+
+    e.result
+  }
+
+  outcome_of(result.status, last_line(result.error))
+}
+
+fn outcome_of(status: exec.ExitStatus, said: Str?) -> Outcome {
+  claim (result is :confirmed) == (status is :exited(0))
+
+  match status {
+    :exited(0) => :confirmed
+    :exited(code) if code == rejected_code => :rejected(said else "no reason was given")
+    :exited(code) =>
+      :no_answer(if said is some(line) { "exit code {code}: {line}" } else { "exit code {code}" })
+    :killed(signal) => :no_answer("killed by signal {signal}")
+    else => :no_answer("it was stopped")
+  }
+}
+
+fn last_line(output: [u8]) -> Text? {
+  copy output.utf8_lossy().lines().last_where(line => not line.is_blank())?.trim()
+}

@@ -1,0 +1,169 @@
+// These tests run the real main against fake stores, whose commands are simulated processes.
+import io
+import json
+import tasks
+import server/scenarios { run_command, start_command, wait }
+import ./helpers { drop, list, novel, price, saved_book, stores_json, trilogy, withdraw }
+import ./main as outbox
+
+port Shops {
+  receive(line: Str) -> Duration
+  answer(line: Str) -> u8
+}
+
+// `shown` has each store's price for each book that it lists.
+shared type FakeShops {
+  received: List<Text> = [],
+  shown: Map<(Text, Text), Text> = Map(),
+  revisions: Map<(Text, Text), Int> = Map(),
+  delay: Duration = 0s,
+  exit_code: u8 = 0,
+}
+
+data Heard is json.Json {
+  store: Text,
+  isbn: Text,
+  revision: Int,
+  action: Text,
+  price: json.RawJson?,
+}
+
+fn hear(line: Str) -> Heard {
+  json.try_decode<Heard>(line) else panic("the message is invalid")
+}
+
+FakeShops is Shops {
+  fn receive(edit self, line: Str) -> Duration {
+    heard = hear(line)
+    @received.push("{heard.store} {heard.action} {heard.price?.text() else "-"}")
+    @delay
+  }
+
+  // It carries out whatever it doesn't reject, even if it then reports a failure.
+  fn answer(edit self, line: Str) -> u8 {
+    heard = hear(line)
+    pair = (heard.store, heard.isbn)
+
+    // Nothing older follows something newer.
+    expect heard.revision >= (@revisions.get(pair) else 0)
+    expect heard.action != "price" or (heard.store == "dangdang" and @shown.has(pair))
+    @revisions[pair] = heard.revision
+    if @exit_code == 65 { return 65 }
+    if heard.price is some(amount) {
+      @shown[pair] = amount.text()
+    } else {
+      @shown.swap_remove(pair)
+    }
+
+    @exit_code
+  }
+}
+
+with Shops = FakeShops {}
+
+fn store_command() -> u8 {
+  input = io.read_stdin() catch _ { return 1 }
+  line = input.utf8() else return 1
+  if not line.ends_with("\n") { return 1 }  // Its sender was killed.
+  if tasks.sleep(Shops.receive(line)) is not :woke { return 1 }
+  exit_code = Shops.answer(line)
+  if exit_code != 0 { io.print_error("calling the store\n定价过低") }
+  exit_code
+}
+
+fn with_shops(scene: fn()) {
+  scenarios.run(
+    outbox.main,
+    autostart: false,
+    files: [("stores.json", stores_json)],
+    other_programs: _ => store_command(),
+    scene,
+  )
+}
+
+// Drops a file, runs a sender, and returns its exit code and what the stores received.
+fn send(changes: [Text]) -> (Int, List<Text>) {
+  wait(1s)
+  Shops.received.clear()
+  drop("change.json", changes)
+  (run_command("send").exit_code, Shops.received.sorted())
+}
+
+test "changes are combined in the way that each store accepts" with scenarios {
+  with_shops(() => {
+    expect send([list(novel, "59.70"), price(novel, "55")])
+      == (0, ["dangdang list 55.00", "jd list 55.00"])
+    expect send([price(novel, "49"), price(novel, "45")])
+      == (0, ["dangdang price 45.00", "jd list 45.00"])
+    expect send([price(novel, "39"), withdraw(novel)])
+      == (0, ["dangdang withdraw -", "jd withdraw -"])
+    expect send([list(novel, "59.70"), withdraw(novel)]) == (0, [])
+  })
+}
+
+test "a listing that got no answer is still withdrawn" with scenarios {
+  with_shops(() => {
+    Shops.exit_code = 1
+    expect send([list(novel, "59.70")]) == (1, ["dangdang list 59.70", "jd list 59.70"])
+    expect saved_book(novel).attempts["jd"].failure?.reason == "exit code 1: 定价过低"
+    expect saved_book(novel).pairs["jd"].confirmed is none and Shops.shown.size == 2
+
+    Shops.exit_code = 0
+    expect send([withdraw(novel)]).0 == 0 and Shops.shown.is_empty()
+  })
+}
+
+test "a rejected change isn't sent again" with scenarios {
+  with_shops(() => {
+    Shops.exit_code = 65
+    expect send([list(novel, "0.01")]).0 == 1
+    expect saved_book(novel).pairs["jd"].rejected?.reason == "定价过低"
+    expect send([]) == (0, [])
+  })
+}
+
+test "a command that hangs is stopped, and its delivery stays in flight" with scenarios {
+  with_shops(() => {
+    Shops.delay = 1h
+    expect send([list(novel, "59.70")]).0 == 1
+    expect saved_book(novel).in_flight("jd") is not none and Shops.shown.is_empty()
+  })
+}
+
+test "a second sender passes over a locked pair, and the first sends what it queued"
+    with scenarios {
+  with_shops(() => {
+    Shops.delay = 30s
+    drop("new.json", [list(novel, "59.70")])
+    first = start_command("send")
+    wait(5s)
+    Shops.delay = 0s
+    expect send([price(novel, "49"), price(novel, "45")]) == (0, ["jd list 45.00"])
+    expect first.wait_for_exit(1m) == 0
+    expect Shops.received == ["jd list 45.00", "dangdang price 45.00"]
+  })
+}
+
+test "whatever fails, a listing that may have arrived is withdrawn" with scenarios {
+  with_shops(() => {
+    drop("new.json", [list(novel, "59.70")])
+    expect run_command("collect").exit_code == 0
+    _ = simulate(() => run_command("send"))
+    expect send([withdraw(novel)]).0 == 0 and Shops.shown.is_empty()
+  })
+}
+
+test "whatever fails, three senders leave every store with the last prices" with scenarios {
+  set_time_limit(120s)
+  with_shops(() => {
+    expect send([list(novel, "59.70"), list(trilogy, "93")]).0 == 0
+    wait(1s)
+    drop("sale.json", [price(novel, "49"), price(trilogy, "80")])
+    expect run_command("collect").exit_code == 0
+    _ = simulate(() => tasks.map_index(3, _ => run_command("send")))
+    expect send([price(novel, "45")]).0 == 0
+    for store in ["dangdang", "jd"] {
+      expect Shops.shown[(store, novel)] == "45.00" and Shops.shown[(store, trilogy)] == "80.00"
+    }
+  })
+}
