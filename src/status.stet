@@ -1,0 +1,77 @@
+// The table of what each store has confirmed, what's pending and what was rejected.
+import io
+import system
+import unicode
+import ./books { Attempts, Book }
+import ./change_files { Isbn }
+import ./folder
+import ./inbox
+
+const heading: List<Text> = [
+  "ISBN", "TITLE", "STORE", "CONFIRMED", "IN FLIGHT", "WAITING", "REJECTED",
+]
+
+const nothing = "-"
+
+// Prints the table, and then the files that haven't been accepted. It takes no locks, and changes
+// nothing. Returns false if a book had to be left out.
+pub fn print(only_store: Str?) -> Bool {
+  var rows: List<List<Text>> = [heading], is_complete = true
+  for isbn in folder.list_books() {
+    book = folder.load_book(isbn) catch folder.Damaged(e) {
+      Log.line("{e}")
+      is_complete = false
+      continue
+    }
+
+    for store in book.pairs.keys().sorted() {
+      if only_store is none or only_store == store { rows.push(row(isbn, book, store)) }
+    }
+  }
+
+  var report = unicode.format_table(rows, [])
+  for (title, files) in [("IN THE INBOX", inbox_rows()), ("REFUSED", refused_rows())] {
+    if not files.is_empty() { report += "\n{title}\n{unicode.format_table(files, [])}" }
+  }
+
+  io.with_stdout(add => add(report))
+  is_complete
+}
+
+fn row(isbn: Isbn, book: Book, store: Str) -> List<Text> {
+  pair = book.pairs[store]
+  [
+    isbn,
+    (pair.confirmed else pair.wanted)?.title else nothing,
+    store,
+    pair.confirmed.map(listing => "¥{listing.price}") else nothing,
+    pair.in_flight.map(sent => "{sent.change}{progress(book.attempts.get(store))}") else nothing,
+    pair.waiting.map(change => "{change}") else nothing,
+    pair.rejected.map(rejection => "{rejection.change}: {rejection.reason}") else nothing,
+  ]
+}
+
+fn progress(attempts: Attempts?) -> Text {
+  Attempts { count, failure } = attempts else return ""
+  if failure is some(last) { " (attempt {count}: {last.reason})" } else { " (attempt {count})" }
+}
+
+fn inbox_rows() -> List<List<Text>> {
+  inbox.survey().map(arrival => [
+    arrival.name,
+    match arrival.readiness {
+      :due(_) => "it's yet to be collected"
+      :invalid => "it's invalid"
+      :waiting(reason) => reason
+    },
+  ])
+}
+
+// Editors remove these as they deal with them, so any of it may be missing.
+fn refused_rows() -> List<List<Text>> {
+  refused = io.Folder.open_to_read("refused") catch io.Error { reason: :missing, .. } { return [] }
+  refused.list_names().filter(name => name.ends_with(".json")).map(name => {
+    reason = refused.read_text("{name}.txt") catch e { "{e}" }
+    [name, reason.trim()]
+  })
+}

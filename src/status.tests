@@ -1,0 +1,62 @@
+import exec { Script }
+import server/scenarios { run_command, wait, write_file }
+import ./helpers { drop, list, novel, price, stores_json, trilogy }
+import ./main as outbox
+
+fn with_outbox(scene: fn()) {
+  scenarios.run(outbox.main, autostart: false, files: [("stores.json", stores_json)], scene)
+}
+
+fn ending(code: Int, said: Str) -> Script { Script { code, steps: [:read_to_end, :stderr(said)] } }
+
+fn send(changes: [Text]) {
+  drop("change.json", changes)
+  _ = run_command("send")
+}
+
+test "the table has what's confirmed, in flight, waiting and rejected" with scenarios {
+  with_outbox(() => {
+    for store in ["dangdang", "jd"] { Exec.register(store, ending(0, "")) }
+    send([list(novel, "59.70")])
+    Exec.register("dangdang", ending(65, "定价过低\n"))
+    Exec.register("jd", ending(1, "down\u{1b}[2J\n"))
+    send([price(novel, "1")])
+    drop("change.json", [price(novel, "49"), list(trilogy, "93")])
+    expect run_command("collect").exit_code == 0
+    expect run_command("status").stdout == """
+      ISBN           TITLE   STORE     CONFIRMED  IN FLIGHT                                         WAITING         REJECTED
+      9787020002207  红楼梦  dangdang  ¥59.70     -                                                 price ¥49.00    price ¥1.00: 定价过低
+      9787020002207  红楼梦  jd        ¥59.70     list at ¥1.00 (attempt 1: exit code 1: down\u{fffd}[2J)  price ¥49.00    -
+      9787536692930  红楼梦  dangdang  -          -                                                 list at ¥93.00  -
+      9787536692930  红楼梦  jd        -          -                                                 list at ¥93.00  -
+
+      """
+    expect run_command("status --store jd").stdout.lines().size == 3
+    expect run_command("status --store jdd").exit_code == 2
+  })
+}
+
+test "files that weren't accepted are listed, each with its reason" with scenarios {
+  with_outbox(() => {
+    drop("early.json", [price(novel, "49")])
+    write_file("inbox/prices.xlsx", "")
+    wait(1s)
+    expect run_command("collect").exit_code == 1
+    lines = run_command("status").stdout.lines().map(line => copy line)
+    expect lines[1..6]
+      == ["", "IN THE INBOX", "prices.xlsx  its name doesn't end in .json", "", "REFUSED"]
+    expect lines[6].ends_with(".json  {novel}: it isn't listed at any store")
+  })
+}
+
+test "a damaged book is reported, and the others are still shown" with scenarios {
+  with_outbox(() => {
+    drop("change.json", [list(novel, "59.70"), list(trilogy, "93")])
+    expect run_command("collect").exit_code == 0
+    write_file("state/books/{novel}.json", "")
+    result = run_command("status")
+    expect result.exit_code == 1
+      and result.stderr.contains(novel)
+      and result.stdout.contains(trilogy)
+  })
+}
