@@ -3,6 +3,8 @@
 // Exits with 1 if some of the work wasn't done, and with 2 if it couldn't begin.
 import cli
 import io
+import sockets
+import tasks
 import ./folder
 import ./intake
 import ./sender
@@ -16,7 +18,7 @@ Outbox is cli.Cli { command as "COMMAND" }
 
 type Command =
   | collect         // queue the changes that are in inbox/, and send nothing
-  | send            // collect, and then deliver what's pending
+  | send(Filter)    // collect, and then deliver what's pending
   | status(Filter)  // show what's confirmed, pending and rejected
 
 data Filter {
@@ -25,27 +27,41 @@ data Filter {
 
 Filter is cli.Cli { store as "--store NAME" }
 
-fn collect(stores: Stores) -> Bool {
-  folder.create()
-  intake.collect(stores.keys())
+fn Command.only_store(self) -> StoreName? {
+  match self {
+    :collect => none
+    :send(filter) | :status(filter) => filter.store
+  }
 }
 
 // Returns false if some of the work wasn't done.
 fn run(command: Command, stores: Stores) -> Bool {
+  if command is not :status(_) { folder.create() }
   match command {
-    :collect => collect(stores)
-    :send => {
-      is_collected = collect(stores)
-      sender.send_all(stores) and is_collected
-    }
+    :collect => intake.collect(stores.keys())
+    :send(filter) => until_signal(() => sender.send_once(stores, filter.store))
     :status(filter) => status.print(filter.store)
   }
+}
+
+// A signal lets the current delivery finish, and then ends the program. A second Ctrl-C doesn't
+// wait.
+fn until_signal<E>(work: fn() -> Bool fails E) -> Bool {
+  (is_done, received) = sockets.until_signal([:int, :term, :hup], forever, () => {
+    work() catch e {
+      if not tasks.is_canceled() { fail e }
+      false
+    }
+  })
+
+  if received is some(signal) { Signals.exit_with_signal(signal) }
+  is_done
 }
 
 fn main() -> u8 {
   options = cli.read<Outbox>("outbox") catch e { return cli.report(e) }
   stores = folder.load_stores() catch e { return io.report(2, "outbox: {e}") }
-  if options.command is :status(Filter { store: some(name) }) and not stores.has(name) {
+  if options.command.only_store() is some(name) and not stores.has(name) {
     return io.report(2, "outbox: stores.json has no store named {name}")
   }
 

@@ -144,6 +144,26 @@ test "a second sender passes over a locked pair, and the first sends what it que
   })
 }
 
+test "a sender for one store leaves the others' changes pending" with scenarios {
+  with_shops(() => {
+    drop("new.json", [list(novel, "59.70")])
+    expect run_command("send --store jd").exit_code == 0
+    expect Shops.received == ["jd list 59.70"] and saved_book(novel).is_pending("dangdang")
+  })
+}
+
+test "SIGTERM lets the current delivery finish, and starts no other" with scenarios {
+  with_shops(() => {
+    Shops.delay = 30s
+    drop("new.json", [list(novel, "59.70")])
+    sender = start_command("send")
+    wait(5s)
+    sender.signal(:term)
+    expect sender.wait_for_exit(1m) == 143 and Shops.received == ["dangdang list 59.70"]
+    expect saved_book(novel).pairs["dangdang"].confirmed?.price == 59.70
+  })
+}
+
 test "whatever fails, a listing that may have arrived is withdrawn" with scenarios {
   with_shops(() => {
     drop("new.json", [list(novel, "59.70")])
