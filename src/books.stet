@@ -36,12 +36,34 @@ Refusal is Shown {
 
 pub type Outcome = confirmed | rejected(Text) | no_answer(Text)
 
+// Whether a sender waits before it repeats an attempt that got no answer.
+pub type Pace = at_once | backing_off
+
+const first_delay = 5s
+const longest_delay = 10m
+
 pub fn Book.new() -> Book { Book {} }
 
 pub fn Book.in_flight(self, store: Str) -> Delivery? { (try @pairs.get(store)).in_flight }
 
 pub fn Book.is_pending(self, store: Str) -> Bool {
   @pairs.get(store) is some(pair) and pair.is_pending()
+}
+
+// The delay is worked out from what's saved, so more senders don't mean more attempts.
+pub fn Book.is_due(self, store: Str, pace: Pace, now: Moment) -> Bool {
+  if not @is_pending(store) { return false }
+  if pace is :at_once { return true }
+  Attempts { count, failure: some(failure) } = @attempts.get(store) else return true
+  if now < failure.at { return true }  // The clock has been set back.
+
+  var delay = first_delay, doublings = count - 1
+  while doublings > 0 and delay < longest_delay {
+    delay *= 2
+    doublings -= 1
+  }
+
+  now - failure.at >= min(delay, longest_delay)
 }
 
 // Returns the book with a file's edits queued, or fails with a Refusal if any of them can't be.

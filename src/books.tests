@@ -59,3 +59,15 @@ test "an attempt that the book has no record of isn't finished" {
   book.attempts.clear()
   expect not book.finish("jd", sent, :confirmed, at(2)) and book.in_flight("jd") == sent
 }
+
+test "the delay after a failure doubles, up to ten minutes" {
+  var book = Book.new().with_one(1, :list(novel))
+  for delay in [5, 10, 20, 40, 80, 160, 320, 600, 600] {
+    sent = book.start("jd", :fields) else panic("it's pending")
+    expect book.is_due("jd", :backing_off, at(1000))  // Its sender may have been killed.
+    expect book.finish("jd", sent, :no_answer("down"), at(1000))
+    expect not book.is_due("jd", :backing_off, at(1000 + delay - 1))
+    expect book.is_due("jd", :backing_off, at(1000 + delay))
+    expect book.is_due("jd", :backing_off, at(999)) and book.is_due("jd", :at_once, at(1000))
+  }
+}

@@ -37,8 +37,11 @@ pub fn lock_pair(isbn: Isbn, store: StoreName) -> io.Lock? {
 
 pub fn list_books() -> List<Isbn> {
   names = io.list_names("state/books") catch io.Error { reason: :missing, .. } { return [] }
-  names.filter_map(name => Isbn.of(try name.strip_suffix(".json")))
+  names.filter_map(name => book_named(name))
 }
+
+// Returns none for any other file in state/books, such as one that's being saved.
+pub fn book_named(file: Str) -> Isbn? { Isbn.of(try file.strip_suffix(".json")) }
 
 fn book_path(isbn: Isbn) -> Path { "state/books/{isbn}.json" }
 

@@ -10,6 +10,7 @@ import ./intake
 import ./sender
 import ./status
 import ./stores { StoreName, Stores }
+import ./watcher
 
 // Sends changes to listings to online bookstores. Run it in the folder that has stores.json.
 data Outbox { command: Command }
@@ -19,6 +20,7 @@ Outbox is cli.Cli { command as "COMMAND" }
 type Command =
   | collect         // queue the changes that are in inbox/, and send nothing
   | send(Filter)    // collect, and then deliver what's pending
+  | watch(Filter)   // keep collecting and delivering until a signal comes
   | status(Filter)  // show what's confirmed, pending and rejected
 
 data Filter {
@@ -30,7 +32,7 @@ Filter is cli.Cli { store as "--store NAME" }
 fn Command.only_store(self) -> StoreName? {
   match self {
     :collect => none
-    :send(filter) | :status(filter) => filter.store
+    :send(filter) | :watch(filter) | :status(filter) => filter.store
   }
 }
 
@@ -40,6 +42,10 @@ fn run(command: Command, stores: Stores) -> Bool {
   match command {
     :collect => intake.collect(stores.keys())
     :send(filter) => until_signal(() => sender.send_once(stores, filter.store))
+    :watch(filter) => until_signal(() => {
+      watcher.run(stores, filter.store)
+      true
+    })
     :status(filter) => status.print(filter.store)
   }
 }

@@ -2,45 +2,74 @@
 import system
 import tasks
 import ./agenda { Agenda }
-import ./books { Outcome }
+import ./books { Book, Outcome, Pace }
 import ./change_files { Isbn }
 import ./commands
 import ./folder
 import ./intake
 import ./stores { Store, StoreName, Stores }
 
+pub type Sender {
+  pub stores: Stores,
+  only_store: StoreName?,
+  pace: Pace,
+  agenda: Agenda = Agenda.new(),
+}
+
+pub fn Sender.new(stores: Stores, only_store: StoreName?, pace: Pace) -> Sender {
+  Sender { stores, only_store, pace }
+}
+
 // Collects, and then tries everything that's pending once. Returns false if anything was refused,
 // was rejected, got no answer or couldn't be tried.
-pub fn send_once(stores: Stores, only_store: Str?) -> Bool {
-  var agenda = Agenda.new(), all_confirmed = collect(stores)
+pub fn send_once(stores: Stores, only_store: StoreName?) -> Bool {
+  var sender = Sender.new(stores, only_store, :at_once), is_done = collect(stores)
   for isbn in folder.list_books() {
-    book = folder.load_book(isbn) catch e {
-      Log.line("{e}")
-      all_confirmed = false
-      continue
-    }
-
-    for name, _ in stores {
-      if (only_store else name) == name and book.is_pending(name) { agenda.add(isbn, name) }
-    }
+    if load_or_report(isbn) is some(book) { sender.schedule(isbn, book) } else { is_done = false }
   }
 
-  while not tasks.is_canceled() and agenda.take_next() is some((isbn, name)) {
-    started = Clock.monotonic()
-    is_confirmed = drain(isbn, name, stores[name]) catch e {
+  sender.work_for(forever) and is_done
+}
+
+// Puts the book's pairs that are due on the agenda.
+pub fn Sender.schedule(edit self, isbn: Isbn, book: Book) {
+  now = Clock.now()
+  for name, _ in book.pairs {
+    is_mine = @stores.has(name) and (@only_store else name) == name
+    if is_mine and book.is_due(name, @pace, now) { @agenda.add(isbn, name) }
+  }
+}
+
+// Visits pairs until none are left or the time is up. Returns false if any visit went wrong.
+pub fn Sender.work_for(edit self, time: Duration) -> Bool {
+  began = Clock.monotonic()
+  var all_confirmed = true
+  while not tasks.is_canceled() and Clock.monotonic() - began < time {
+    (isbn, name) = @agenda.take_next() else break
+    store = @stores.get(name) else continue  // The operator has just removed it.
+    visit_began = Clock.monotonic()
+    is_confirmed = drain(isbn, name, store, @pace) catch e {
       Log.line("{e}")
       false
     }
 
-    agenda.charge(name, Clock.monotonic() - started)
+    @agenda.charge(name, Clock.monotonic() - visit_began)
     if not is_confirmed { all_confirmed = false }
   }
 
   all_confirmed
 }
 
+// One bad file doesn't stop the other books.
+pub fn load_or_report(isbn: Isbn) -> Book? {
+  folder.load_book(isbn) catch e {
+    if not tasks.is_canceled() { Log.line("{e}") }
+    return none
+  }
+}
+
 // Trouble with the inbox doesn't stop the deliveries.
-fn collect(stores: Stores) -> Bool {
+pub fn collect(stores: Stores) -> Bool {
   intake.collect(stores.keys()) catch e {
     if not tasks.is_canceled() { Log.line("can't collect: {e}") }
     false
@@ -48,14 +77,14 @@ fn collect(stores: Stores) -> Bool {
 }
 
 // Sends a pair's changes until none are left, one gets no answer, or another sender has the pair.
-fn drain(isbn: Isbn, name: StoreName, store: Store) -> Bool {
+fn drain(isbn: Isbn, name: StoreName, store: Store, pace: Pace) -> Bool {
   var all_confirmed = true
 
   // This looks again after each unlocking. So if another sender queued a change, and passed the
   // pair over because it was locked, that change isn't left behind.
-  while not tasks.is_canceled() and folder.load_book(isbn).is_pending(name) {
+  while not tasks.is_canceled() and folder.load_book(isbn).is_due(name, pace, Clock.now()) {
     // A signal doesn't interrupt a delivery, which has its store's time limit.
-    match tasks.uncanceled(forever, () => deliver_next(isbn, name, store)) else break {
+    match tasks.uncanceled(forever, () => deliver_next(isbn, name, store, pace)) else break {
       :confirmed => {}
       :rejected(_) => all_confirmed = false
       :no_answer(_) => return false
@@ -65,12 +94,16 @@ fn drain(isbn: Isbn, name: StoreName, store: Store) -> Bool {
   all_confirmed
 }
 
-// Returns none if another sender has the pair, or has just sent what was pending.
-fn deliver_next(isbn: Isbn, name: StoreName, store: Store) -> Outcome? {
+// Returns none if another sender has the pair, or has just had its turn at it.
+fn deliver_next(isbn: Isbn, name: StoreName, store: Store, pace: Pace) -> Outcome? {
   lock = try folder.lock_pair(isbn, name)
 
   // The attempt is on the disk before it's made. So no crash can make it look never attempted.
-  delivery = try folder.update_book(isbn, (edit book) => book.start(name, store.accepts))
+  began = Clock.now()
+  delivery = try folder.update_book(isbn, (edit book) => {
+    if book.is_due(name, pace, began) { book.start(name, store.accepts) } else { none }
+  })
+
   outcome = commands.run(name, store, isbn, delivery, lock)
 
   now = Clock.now()
