@@ -5,12 +5,17 @@ import cli
 import io
 import sockets
 import tasks
+import ./commands
 import ./folder
 import ./intake
 import ./sender
 import ./status
 import ./stores { StoreName, Stores }
 import ./watcher
+
+// The claims on `deliver_next` cover every delivery, because there's no other way to make one.
+claim never uses commands.run except [sender.deliver_next]
+claim never uses programs except [commands.run]
 
 // Sends changes to listings to online bookstores. Run it in the folder that has stores.json.
 data Outbox { command: Command }

@@ -1,4 +1,5 @@
 // Delivers what's pending, one book and store at a time.
+import io
 import system
 import tasks
 import ./agenda { Agenda }
@@ -7,6 +8,7 @@ import ./change_files { Isbn }
 import ./commands
 import ./folder
 import ./intake
+import ./pairs { Delivery }
 import ./stores { Store, StoreName, Stores }
 
 pub type Sender {
@@ -96,14 +98,14 @@ fn drain(isbn: Isbn, name: StoreName, store: Store, pace: Pace) -> Bool {
 
 // Returns none if another sender has the pair, or has just had its turn at it.
 fn deliver_next(isbn: Isbn, name: StoreName, store: Store, pace: Pace) -> Outcome? {
+  // The pair is locked before its next delivery is chosen.
+  claim before record_attempt(book, at, _, _) { folder.lock_pair(book, at) returned some(_) }
+
+  // What's sent is on the disk first, so no crash can make it look as if it was never attempted.
+  claim before commands.run(at, _, book, sent, _) { record_attempt(book, at, _, _) returned sent }
+
   lock = try folder.lock_pair(isbn, name)
-
-  // The attempt is on the disk before it's made. So no crash can make it look never attempted.
-  began = Clock.now()
-  delivery = try folder.update_book(isbn, (edit book) => {
-    if book.is_due(name, pace, began) { book.start(name, store.accepts) } else { none }
-  })
-
+  delivery = try record_attempt(isbn, name, store, pace)
   outcome = commands.run(name, store, isbn, delivery, lock)
 
   now = Clock.now()
@@ -122,4 +124,13 @@ fn deliver_next(isbn: Isbn, name: StoreName, store: Store, pace: Pace) -> Outcom
 
   Log.line(system.unquoted_line("{isbn} {name}: {delivery.change}: {ending}"))
   outcome
+}
+
+fn record_attempt(isbn: Isbn, name: StoreName, store: Store, pace: Pace) -> Delivery? {
+  claim if succeeds { io.update returned _ }
+
+  now = Clock.now()
+  folder.update_book(isbn, (edit book) => {
+    if book.is_due(name, pace, now) { book.start(name, store.accepts) } else { none }
+  })
 }
