@@ -1,0 +1,31 @@
+#!/bin/sh
+# One file lists 1,000 books at 20 stores, and three senders deliver one store's share.
+set -eu
+
+python3 - <<'END'
+import json, os
+
+def isbn(number):
+    digits = f"9787{number:08}"
+    return digits + str(-sum(int(d) * (3 if at % 2 else 1) for at, d in enumerate(digits)) % 10)
+
+store = {"accepts": "fields", "command": ["sh", "-c", "cat >> arrived"]}
+json.dump({f"store{n}": store for n in range(20)}, open("stores.json", "w"))
+listing = {"action": "list", "title": "红楼梦", "author": "曹雪芹", "price": 59.7}
+changes = [{"isbn": isbn(n), **listing} for n in range(1000)]
+os.mkdir("inbox")
+json.dump({"date": "2020-01-01T00:00:00Z", "changes": changes}, open("inbox/catalog.json", "w"))
+END
+
+senders=
+for _ in 1 2 3; do
+  "$PROGRAM" send --store store7 2>> log &
+  senders="$senders $!"
+done
+for sender in $senders; do wait "$sender"; done
+
+test "$(wc -l < arrived)" = 1000
+test "$(sort -u arrived | wc -l)" = 1000
+"$PROGRAM" status > table
+test "$(grep -c 'store7  *¥59.70' table)" = 1000
+test "$(grep -c 'list at ¥59.70' table)" = 19000
