@@ -19,3 +19,27 @@
 5. Two deliveries for the same book and store never run at once, even if a sender is killed.
 6. A file that an editor drops is taken whole and once, or refused with a reason, whatever crashes.
 7. The table never calls something confirmed that the store didn't confirm.
+
+## Other rules
+- Files with the same date are taken in the order that they're found, and by name if they're found
+  together. Dates are compared for each book, whichever stores the changes name.
+- A file is judged when it's collected. So a price that arrives before its listing is refused, even
+  if it has a later date. Changes that depend on each other are safest in one file.
+- A file with the same name and contents as one in accepted/ does nothing. To ask again for a change
+  that a store rejected, give it a new date.
+- An invalid file is only refused once it has been unchanged for 10 seconds, and isn't known to be
+  open, since it may be incomplete.
+- Hidden files in the inbox are ignored. Links, folders, unreadable files and names that don't end
+  in .json stay there, and are shown below the table.
+- An ISBN has 13 digits and a correct check digit. A price has at most two places, and may be 0.
+- After a rejection, the next price goes as a whole record even to a store that accepts fields, since
+  the store may lack the listing. A rejected listing counts as attempted, so its withdrawal is sent.
+- A delivery that gets no answer is never given up on, and even a withdrawal waits behind it. To
+  drop it, have the store's command exit with 65 for it.
+- A command that exits with 0 but leaves a process running for over a second has given no answer.
+  That process is killed.
+- A store that's added gets only the listings that are collected from then on. One that's removed
+  keeps its rows and its queue, and nothing is sent to it until it's back.
+- A watcher notices an edit of stores.json, and pauses while that's invalid. After a file is refused,
+  it leaves the inbox for 10 seconds.
+- One sender shares its time about equally among the stores that have something pending.
