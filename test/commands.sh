@@ -14,6 +14,7 @@ command_is 'sleep 60'
 expect_exit 1 "$PROGRAM" send
 expect_text err 'timed out'
 
+echo '{"jd": {"accepts": "fields", "command": ["./deliver"]}}' > stores.json
 command_is 'kill -9 $$'
 expect_exit 1 "$PROGRAM" send
 expect_text err 'killed by signal 9'
@@ -35,7 +36,6 @@ expect_text err 'rejected: 定价过低'
 
 # The command hands its work to a process in another session, which has closed the lock's
 # descriptor. Then the sender is killed. That old price mustn't arrive after the next sender's.
-echo '{"jd": {"accepts": "fields", "command": ["./deliver"]}}' > stores.json
 drop "$(price $novel 49)"
 command_is 'cat > message; setsid sh -c "touch started; sleep 2; cat message >> arrived" 3>&- & wait'
 "$PROGRAM" send &
