@@ -94,7 +94,8 @@ Also:
 
 - A book's changes are only queued in the order of their dates.
 - Queuing a change, or trying again, doesn't alter the delivery that's in flight.
-- A command is only run after its pair's lock has been taken, and the attempt has been saved.
+- A command is only run after a lock has been taken and its book has been saved. That it's the right
+  lock, and that the save records the attempt, is only tested.
 
 ## What's only tested
 

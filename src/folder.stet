@@ -32,6 +32,8 @@ pub fn load_stores() -> Stores {
 // Takes the lock that a sender holds throughout a delivery, or returns none if another one has it.
 // The system releases it however that sender ends, so it's never left stale.
 pub fn lock_pair(isbn: Isbn, store: StoreName) -> io.Lock? {
+  claim if succeeds and result is not none { io.lock returned _ }
+
   io.lock("state/locks/{isbn}.{store}", 0s) catch io.Error { reason: :busy, .. } { return none }
 }
 
