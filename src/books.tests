@@ -1,3 +1,4 @@
+import ./change_files { StoreNames }
 import ./listings { Listing }
 
 const known: List<StoreName> = ["dangdang", "jd"]
@@ -17,6 +18,37 @@ test "a listing goes to every store, and a price to those that have the book" {
   expect book.pairs["jd"].wanted is none and not book.is_pending("jd")
 }
 
+fn Book.with_named(self, change: Change, named: StoreNames, stores: [StoreName]) -> Book {
+  @with_edits("after {@last_file else "none"}", at(9), [Edit { change, stores: named }], stores)
+}
+
+test "a change reaches each store that it names, and no other" {
+  three: List<StoreName> = ["dangdang", "jd", "tmall"]
+  listed = Book.new().with_named(:list(novel), three, three)
+  (change, wanted) = each<(Change, Listing?)>(
+    (:list(Listing { ..novel, title: "石头记" }), Listing { ..novel, title: "石头记" }),
+    (:price(49.00), Listing { ..novel, price: 49.00 }),
+    (:withdraw, none),
+  )
+  book = listed.with_named(change, ["tmall", "dangdang"], three)
+  expect book.pairs["tmall"].wanted == wanted and book.pairs["dangdang"].wanted == wanted
+  expect book.pairs["jd"] == listed.pairs["jd"]
+}
+
+test "a store that has been removed still gets the changes to a book that it has" {
+  book = Book.new().with_one(1, :list(novel))
+  change: Change = each(:list(Listing { ..novel, price: 49.00 }), :price(49.00), :withdraw)
+  expect book.with_named(change, ["jd"], ["dangdang"]) == book.with_named(change, ["jd"], known)
+  expect book.with_named(change, ["jd"], ["dangdang"]).pairs["jd"].revision == 2
+}
+
+test "without names, a removed store gets prices and withdrawals, but no listing" {
+  book = Book.new().with_one(1, :list(novel))
+  (change, revision) = each<(Change, Int)>((:list(novel), 1), (:price(49.00), 2), (:withdraw, 2))
+  changed = book.with_edits("b", at(2), [Edit { change, stores: none }], ["dangdang"])
+  expect changed.pairs["jd"].revision == revision
+}
+
 test "a change that's dated before the latest is refused, and a tie isn't" {
   book = Book.new().with_one(5, :list(novel), "jd")
   expect book.with_one(4, :list(novel), "dangdang") fails Refusal.outdated(at(5))
@@ -30,6 +62,12 @@ test "a change needs a known store, and a listing to apply to" {
   book = Book.new().with_one(1, :list(novel), "jd")
   expect book.with_one(2, change, "dangdang") fails Refusal.not_listed_at("dangdang")
   expect book.with_one(2, change, "jdd") fails Refusal.unknown_store("jdd")
+}
+
+test "a price is refused if any store that it names has had the book withdrawn" {
+  book = Book.new().with_one(1, :list(novel)).with_one(2, :withdraw, "jd")
+  expect book.with_named(:price(49.00), known, known) fails Refusal.not_listed_at("jd")
+  expect book.with_one(3, :withdraw).with_one(4, :price(49.00)) fails Refusal.not_listed
 }
 
 test "a rejected withdrawal can be asked for again" {

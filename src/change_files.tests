@@ -23,6 +23,43 @@ test "a book's changes stay in order, however its ISBN is spelled" {
   ]
 }
 
+fn spell(isbn: Str, wish: Edit) -> Text {
+  fields = match wish.change {
+    :list(Listing { title, author, price }) => [
+      `"action":"list"`,
+      "\"title\":{json.encode(title)}",
+      "\"author\":{json.encode(author)}",
+      "\"price\":{price}",
+    ].join(",")
+    :price(price) => "\"action\":\"price\",\"price\":{price}"
+    :withdraw => `"action":"withdraw"`
+  }
+
+  stores = if wish.stores is some(named) { ",\"stores\":{json.encode(named)}" } else { "" }
+  "\{\"isbn\":\"{isbn}\",{fields}{stores}}"
+}
+
+fn file_of(entries: [Text]) -> Text {
+  "\{\"date\":\"2027-01-07T01:00:00Z\",\"changes\":[{entries.join(",")}]}"
+}
+
+test "each kind of change keeps all the stores that it names" {
+  listing = Listing { title: "红楼梦", author: "曹雪芹", price: 59.70 }
+  change: Change = each(:list(listing), :price(49.00), :withdraw)
+  wish = Edit { change, stores: ["jd", "当当"] }
+  expect parse(file_of([spell("9787020002207", wish)])).edits["9787020002207"] == [wish]
+}
+
+test "any changes are read as they were written" (entries: List<(Bool, Edit)>) {
+  isbns = ["9787020002207", "9787536692930"]
+  spelled = entries.map(((is_first, wish)) => spell(isbns[if is_first { 0 } else { 1 }], wish))
+  edits = parse(file_of(spelled)).edits
+  for at, isbn in isbns {
+    written = entries.filter(entry => entry.0 == (at == 0)).map(entry => entry.1)
+    expect (edits.get(isbn) else []) == written
+  }
+}
+
 test "a byte-order mark is allowed, and GBK is refused" {
   expect parse("\u{feff}{sample}") == parse(sample)
   expect reason_for(sample.bytes.replace("红楼梦", [0xba, 0xec, 0xc2, 0xa5, 0xc3, 0xce]))
