@@ -3,6 +3,7 @@ import json { Json }
 import ./change_files { Edit }
 import ./listings { Change }
 import ./pairs { Accepts, Delivery, Pair }
+import ./routing { can_take, is_for, is_possible, queued }
 import ./stores { StoreName }
 
 // The attempts at the delivery in flight. `failure` is none if the last one is still running, or
@@ -78,31 +79,116 @@ pub fn Book.with_edits(self, file: Str, date: Moment, edits: [Edit], stores: [St
     every store: Text { result.in_flight(store) == @in_flight(store) }
   }
 
+  // Each store gets exactly the edits that are for it.
+  claim if succeeds and @last_file != file {
+    every store: StoreName {
+      result.pairs.get(store) == queued(edits, store, @pairs.get(store), stores)
+    }
+  }
+
+  // A file is refused if it's out of date or asks for the impossible, and for no other reason.
+  claim if @last_file != file {
+    succeeds
+      == ((if @date is some(latest) { latest <= date })
+        and every at in 0..edits.size { is_possible(edits[at], edits[..at], @pairs, stores) })
+  }
+
+  // The harms. A book that the file ends by withdrawing isn't left wanted at any store that was
+  // meant, and a store is never affected by a file whose edits all name other stores.
+  claim if succeeds
+      and @last_file != file
+      and edits.last() is some(last)
+      and last.change is :withdraw {
+    every store: StoreName {
+      if last.stores?.has(store) else true { result.pairs.get(store)?.wanted is none }
+    }
+  }
+
+  claim if succeeds {
+    every store: StoreName {
+      if every wish in edits { wish.stores is some(named) and not named.has(store) } {
+        result.pairs.get(store) == @pairs.get(store)
+      }
+    }
+  }
+
   if @last_file == file { return self }
   if @date is some(latest) and date < latest { fail Refusal.outdated(latest) }
 
   var book = Book { ..copy self, date, last_file: file }
-  for wish in edits {
-    for store in book.targets(wish, stores) { book.add(store, wish.change) }
+  for at, wish in edits {
+    invariant every store: StoreName {
+      book.pairs.get(store) == queued(edits[..at], store, @pairs.get(store), stores)
+    }
+
+    invariant every done in 0..at { is_possible(edits[done], edits[..done], @pairs, stores) }
+
+    invariant every store: StoreName {
+      if every done in edits { done.stores is some(named) and not named.has(store) } {
+        book.pairs.get(store) == @pairs.get(store)
+      }
+    }
+
+    book.queue(wish, stores)
   }
 
   book
 }
 
-fn Book.targets(self, wish: Edit, stores: [StoreName]) -> List<StoreName> {
+fn Book.queue(edit self, wish: Edit, stores: [StoreName]) {
+  claim succeeds == is_possible(wish, [], old @pairs, stores)
+  claim if succeeds {
+    every store: StoreName {
+      @pairs.get(store) == queued([wish], store, (old @pairs).get(store), stores)
+    }
+  }
+
+  claim every other: Text { @in_flight(other) == (old self).in_flight(other) }
+
+  targets = @targets(wish, stores)
+  for store in targets {
+    invariant every other: StoreName {
+      if targets.has(other) and not _rest.has(other) {
+        can_take(wish, other, (old @pairs).get(other), stores)
+          and @pairs.get(other)
+            == ((old @pairs).get(other) else Pair.new()).with_change(wish.change)
+      } else {
+        @pairs.get(other) == (old @pairs).get(other)
+      }
+    }
+
+    @add(store, wish.change)
+  }
+}
+
+// It's a set, so that a store that's named twice gets the change once.
+fn Book.targets(self, wish: Edit, stores: [StoreName]) -> Set<StoreName> {
+  claim if succeeds {
+    every store: StoreName {
+      result.has(store) == is_for(wish, store, @pairs.get(store), stores)
+    }
+  }
+
+  claim succeeds
+    == if wish.stores is some(named) {
+      every store in named { stores.has(store) or @pairs.has(store) }
+    } else {
+      any store: StoreName { is_for(wish, store, @pairs.get(store), stores) }
+    }
+
   if wish.stores is some(named) {
     for store in named {
       if not stores.has(store) and not @pairs.has(store) { fail Refusal.unknown_store(store) }
     }
 
-    return named
+    return Set.of(named)
   }
 
-  found: List<StoreName> = match wish.change {
-    :list(_) => stores
-    :price(_) => @pairs.keys().filter(store => @pairs[store].wanted is not none)
+  found = match wish.change {
+    :list(_) => Set.of(stores)
+    :price(_) => Set.of(@pairs.keys().filter(store => @pairs[store].wanted is not none))
     // This includes a store that has rejected a withdrawal, so that it can be asked again.
-    :withdraw => @pairs.keys()
+    :withdraw => Set.of(@pairs.keys())
   }
 
   if found.is_empty() { fail Refusal.not_listed }
@@ -110,6 +196,20 @@ fn Book.targets(self, wish: Edit, stores: [StoreName]) -> List<StoreName> {
 }
 
 fn Book.add(edit self, store: StoreName, change: Change) {
+  claim succeeds == match change {
+    :list(_) => true
+    :price(_) => (old @pairs).get(store)?.wanted is not none
+    :withdraw => (old @pairs).has(store)
+  }
+
+  claim if succeeds {
+    @pairs.get(store) == ((old @pairs).get(store) else Pair.new()).with_change(change)
+  }
+
+  claim every other: StoreName {
+    other == store or @pairs.get(other) == (old @pairs).get(other)
+  }
+
   claim every other: Text { @in_flight(other) == (old self).in_flight(other) }
 
   if change is not :list(_) and not @pairs.has(store) { fail Refusal.not_listed_at(store) }

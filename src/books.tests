@@ -35,6 +35,10 @@ test "a change reaches each store that it names, and no other" {
   expect book.pairs["jd"] == listed.pairs["jd"]
 }
 
+test "a store that's named twice gets the change once" {
+  expect Book.new().with_named(:list(novel), ["jd", "jd"], known).pairs["jd"].revision == 1
+}
+
 test "a store that has been removed still gets the changes to a book that it has" {
   book = Book.new().with_one(1, :list(novel))
   change: Change = each(:list(Listing { ..novel, price: 49.00 }), :price(49.00), :withdraw)

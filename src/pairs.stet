@@ -70,6 +70,12 @@ pub fn Pair.add(edit self, change: Change) -> Bool {
   true
 }
 
+// The pair as `add` would leave it, or none if it would refuse. A claim can't call `add` itself.
+pub fn Pair.with_change(self, change: Change) -> Pair? {
+  var pair = copy self
+  if pair.add(change) { pair } else { none }
+}
+
 // Returns what to send next, which is in flight from then on.
 pub fn Pair.start(edit self, accepts: Accepts) -> Delivery? {
   claim result == @in_flight and (result is not none) == (old self).is_pending()
