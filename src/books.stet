@@ -1,8 +1,8 @@
 // All that's saved about one book: its pair with each store, and the date of its latest change.
 import json { Json }
 import ./change_files { Edit }
-import ./listings { Change }
-import ./pairs { Accepts, Delivery, Pair }
+import ./listings { Change, after }
+import ./pairs { Accepts, Delivery, Pair, Rejection }
 import ./routing { can_take, is_for, is_possible, queued }
 import ./stores { StoreName }
 
@@ -53,6 +53,15 @@ pub fn Book.is_pending(self, store: Str) -> Bool {
 
 // The delay is worked out from what's saved, so more senders don't mean more attempts.
 pub fn Book.is_due(self, store: Str, pace: Pace, now: Moment) -> Bool {
+  // Only an attempt that got no answer holds a pending pair back, and for ten minutes at most.
+  claim if result { @is_pending(store) }
+  claim if @is_pending(store) and not result {
+    pace is :backing_off
+      and @attempts.get(store)?.failure is some(failure)
+      and failure.at <= now
+      and now - failure.at < 10m
+  }
+
   if not @is_pending(store) { return false }
   if pace is :at_once { return true }
   Attempts { count, failure: some(failure) } = @attempts.get(store) else return true
@@ -217,11 +226,35 @@ fn Book.add(edit self, store: StoreName, change: Change) {
   if not pair.add(change) { fail Refusal.not_listed_at(store) }
 }
 
+// A sender touches nothing but its own pair, and nothing that decides whether a file is refused.
+spec fn is_only_progress(was: Book, now: Book, store: StoreName) -> Bool {
+  now.date == was.date
+    and now.last_file == was.last_file
+    and now.pairs.has(store) == was.pairs.has(store)
+    and now.pairs.get(store)?.wanted == was.pairs.get(store)?.wanted
+    and every other: StoreName {
+      other == store
+        or (now.pairs.get(other) == was.pairs.get(other)
+          and now.attempts.get(other) == was.attempts.get(other))
+    }
+}
+
 // Returns what to send to the store next, which is in flight from then on. Counting the attempt
 // means that the book is always saved anew, even if a killed sender's save never reached the disk.
 pub fn Book.start(edit self, store: StoreName, accepts: Accepts) -> Delivery? {
-  claim result == @in_flight(store)
-  claim if (old self).in_flight(store) is some(delivery) { result == delivery }
+  claim result == @in_flight(store) and (result is not none) == (old self).is_pending(store)
+  claim if (old self).in_flight(store) is some(delivery) {
+    result == delivery and @pairs == old @pairs
+  } else {
+    accepts is :fields or result?.change is not some(:price(_))
+  }
+
+  claim if result is not none {
+    @attempts.get(store)?.count == ((old @attempts).get(store)?.count else 0) + 1
+  }
+
+  claim @pairs.get(store)?.confirmed == (old @pairs).get(store)?.confirmed
+  claim is_only_progress(old self, self, store)
 
   edit pair = @pairs.get(store) else return none
   delivery = try pair.start(accepts)
@@ -246,6 +279,22 @@ pub fn Book.finish(
   claim if outcome is not :confirmed {
     @pairs.get(store)?.confirmed == (old @pairs).get(store)?.confirmed
   }
+
+  // The store's answer is recorded as what it was. With no answer, the pair stays as it is.
+  claim if result {
+    match outcome {
+      :confirmed => @pairs[store].confirmed == after(sent.change, (old @pairs)[store].confirmed)
+        and @pairs[store].rejected is none
+      :rejected(reason) => @pairs[store].rejected == Rejection { change: sent.change, reason }
+        and @pairs[store].waiting == (old @pairs)[store].waiting
+      :no_answer(reason) => @pairs == old @pairs
+        and @attempts.get(store)?.failure == Failure { at: now, reason }
+    }
+  } else {
+    self == old self
+  }
+
+  claim is_only_progress(old self, self, store)
 
   edit pair = @pairs.get(store) else return false
   if pair.in_flight != sent { return false }
