@@ -1,4 +1,5 @@
-// The spec's three rules, proved for every history of one book at one store.
+// The spec's three rules, and rules 4 and 7 of NOTES.md, proved for every history of one book at
+// one store. book_histories.stet carries them over to a whole Book.
 //
 // A History plays any events against a real Pair and a model of a store. Its claims hold after each
 // event, however many there are. The program doesn't use this module.
@@ -10,22 +11,28 @@ pub type Event =
   // A sender runs the command. Whether the store carries it out isn't known until it answers.
   | attempt(accepts: Accepts, is_carried_out: Bool)
   | confirmation
-  | rejection
+  | rejection(reason: Text)
 
 pub type History {
-  pair: Pair = Pair.new(),
+  pub readonly pair: Pair = Pair.new(),
   // The editors' changes, oldest first.
-  edits: List<Change> = [],
+  pub readonly edits: List<Change> = [],
   // What a store would show if it had been sent each of those.
-  one_by_one: Listing? = none,
+  pub readonly one_by_one: Listing? = none,
   // Every attempt, oldest first.
-  sent: List<Delivery> = [],
+  pub readonly sent: List<Delivery> = [],
   // What the store really shows.
   shown: Listing? = none,
   // Whether the store has carried out the delivery that's in flight.
-  has_arrived: Bool = false,
+  pub readonly has_arrived: Bool = false,
   // Whether a listing has been attempted, and no withdrawal since.
   needs_withdrawal: Bool = false,
+  // What the store showed when it last confirmed a delivery.
+  last_confirmed: Listing? = none,
+  // The change that the store last answered, if it rejected it.
+  last_rejected: Change? = none,
+  // The last attempt, if the store hasn't answered it.
+  unanswered: Delivery? = none,
 }
   // Combining changes gives the same final listing as sending them one by one.
   claim if not @pair.is_pending() and @pair.rejected is none {
@@ -49,6 +56,18 @@ pub type History {
     @pair.rejected?.change is some(:withdraw)
   }
 
+  // If nothing has ever been attempted, a listing and its withdrawal do cancel out.
+  claim if @sent.is_empty() and @one_by_one is none { not @pair.is_pending() }
+
+  // What's recorded as confirmed or rejected is just what the store has said.
+  claim @pair.confirmed == @last_confirmed and @pair.rejected?.change == @last_rejected
+
+  // Until the store answers an attempt, that's what is in flight, and nothing else is sent.
+  claim @pair.in_flight == @unanswered
+  claim every method {
+    if old @unanswered is some(delivery) { @sent == old @sent or @sent == old @sent + [delivery] }
+  }
+
   // The remaining claims tie the Pair to the model, which the proofs of those above need.
   claim @pair.wanted == @one_by_one and @pair.revision == @edits.size
   claim if @pair.waiting is some(change) {
@@ -61,6 +80,7 @@ pub type History {
     @pair.rejected is not none or @shown == @pair.confirmed
   }
   claim if @needs_withdrawal { @pair.was_attempted() }
+  claim if @pair.was_attempted() { not @sent.is_empty() }
   claim if @pair.in_flight is some(delivery) {
     @needs_withdrawal == (delivery.change is not :withdraw)
   }
@@ -94,6 +114,7 @@ pub fn History.play(edit self, event: Event) {
     }
     :attempt(accepts, is_carried_out) => if @pair.start(accepts) is some(delivery) {
       @sent.push(delivery)
+      @unanswered = delivery
       @needs_withdrawal = delivery.change is not :withdraw
       if is_carried_out {
         @shown = carried_out(delivery.change, @shown)
@@ -103,10 +124,12 @@ pub fn History.play(edit self, event: Event) {
     // A store only confirms what it has carried out. But it may reject a repeat of that.
     :confirmation => if @has_arrived {
       @pair.confirm()
+      (@last_confirmed, @last_rejected, @unanswered) = (@shown, none, none)
       @has_arrived = false
     }
-    :rejection => if @pair.in_flight is not none {
-      @pair.reject("rejected")
+    :rejection(reason) => if @pair.in_flight is not none {
+      @pair.reject(reason)
+      @last_rejected = @unanswered.take()?.change
       @has_arrived = false
     }
   }
