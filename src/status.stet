@@ -39,6 +39,19 @@ pub fn print(only_store: Str?) -> Bool {
 }
 
 fn row(isbn: Isbn, book: Book, store: Str) -> List<Text> {
+  // CONFIRMED has the confirmed price and nothing else, and the title beside it is that listing's.
+  claim result.size == heading.size and result[0] == isbn and result[2] == store
+  claim if book.pairs[store].confirmed is some(listing) {
+    result[1] == listing.title and result[3] == "¥{listing.price}"
+  } else {
+    result[3] == "-"
+  }
+
+  // Nothing that's pending or rejected is left out, so an unfinished pair never looks finished.
+  claim (result[4] == "-") == (book.pairs[store].in_flight is none)
+  claim (result[5] == "-") == (book.pairs[store].waiting is none)
+  claim (result[6] == "-") == (book.pairs[store].rejected is none)
+
   pair = book.pairs[store]
   [
     isbn,

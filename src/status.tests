@@ -1,6 +1,6 @@
 import exec { Script }
 import server/scenarios { run_command, wait, write_file }
-import ./helpers { drop, list, novel, price, stores_json, trilogy }
+import ./helpers { drop, list, novel, price, stores_json, trilogy, withdraw }
 import ./main as outbox
 
 fn with_outbox(scene: fn()) {
@@ -33,6 +33,41 @@ test "the table has what's confirmed, in flight, waiting and rejected" with scen
       """
     expect run_command("status --store jd").stdout.lines().size == 3
     expect run_command("status --store jdd").exit_code == 2
+  })
+}
+
+// Sends a change to the store jd, and returns its row of the table, without the ISBN.
+fn row_after(change: Text) -> Text {
+  wait(1s)
+  drop("change.json", [change])
+  _ = run_command("send --store jd")
+  run_command("status --store jd").stdout.lines()[1].words().list()[1..].join(" ")
+}
+
+test "a first listing isn't shown as confirmed if it was rejected or got no answer" with scenarios {
+  with_outbox(() => {
+    (code, expected) = each(
+      (65, "红楼梦 jd - - - list at ¥59.70: no"),
+      (1, "红楼梦 jd - list at ¥59.70 (attempt 1: exit code 1: no) - -"),
+    )
+    Exec.register("jd", ending(code, "no"))
+    expect row_after(list(novel, "59.70")) == expected
+  })
+}
+
+test "the title and price stay as they were until the store confirms a change" with scenarios {
+  with_outbox(() => {
+    renamed = list(novel, "49").replace("红楼梦", "石头记")
+    for (change, code, expected) in [
+      (list(novel, "59.70"), 0, "红楼梦 jd ¥59.70 - - -"),
+      (renamed, 65, "红楼梦 jd ¥59.70 - - list at ¥49.00: no"),
+      (renamed, 0, "石头记 jd ¥49.00 - - -"),
+      (withdraw(novel), 65, "石头记 jd ¥49.00 - - withdraw: no"),
+      (withdraw(novel), 0, "- jd - - - -"),
+    ] {
+      Exec.register("jd", ending(code, "no"))
+      expect row_after(change) == expected
+    }
   })
 }
 
