@@ -37,6 +37,18 @@ fn message(store: Str, isbn: Isbn, delivery: Delivery) -> Message {
 }
 
 pub fn run(name: Str, store: Store, isbn: Isbn, delivery: Delivery, lock: io.Lock) -> Outcome {
+  // The command is only started as a tree of processes that holds a copy of the lock.
+  claim before exec.run_streaming(_, started, _, _, _, _) {
+    started.group is :tree(_)
+      and any Exec.from_file(file, _) returned answer {
+        file == lock.file and answer is :ok(copied) and started.extra_fds == [copied.id()]
+      }
+  }
+
+  // A delivery is confirmed if the command ran to its end and exited with 0, and not otherwise.
+  claim (result is :confirmed)
+    == any exec.run_streaming(_, _, _, _, _, _) returned ended { ended.status is :exited(0) }
+
   :ok(lock_copy) = Exec.from_file(lock.file, 0)
     else return :no_answer("the lock couldn't be passed to the command")
 
@@ -48,7 +60,7 @@ pub fn run(name: Str, store: Store, isbn: Isbn, delivery: Delivery, lock: io.Loc
     input_permit: exec.any_input(),
   }
 
-  result = exec.run_streaming(
+  ending = exec.run_streaming(
     exec.any_program(store.command[0], store.command[1..]),
     options,
     timeout: Duration.from_seconds(store.timeout_seconds),
@@ -63,11 +75,12 @@ pub fn run(name: Str, store: Store, isbn: Isbn, delivery: Delivery, lock: io.Loc
     e.result
   }
 
-  outcome_of(result.status, last_line(result.error))
+  outcome_of(ending.status, last_line(ending.error))
 }
 
 fn outcome_of(status: exec.ExitStatus, said: Str?) -> Outcome {
   claim (result is :confirmed) == (status is :exited(0))
+  claim (result is :rejected(_)) == (status is :exited(65))
 
   match status {
     :exited(0) => :confirmed

@@ -29,12 +29,18 @@ pub fn load_stores() -> Stores {
   }
 }
 
+fn lock_path(isbn: Isbn, store: StoreName) -> Path { "state/locks/{isbn}.{store}" }
+
 // Takes the lock that a sender holds throughout a delivery, or returns none if another one has it.
 // The system releases it however that sender ends, so it's never left stale.
 pub fn lock_pair(isbn: Isbn, store: StoreName) -> io.Lock? {
-  claim if succeeds and result is not none { io.lock returned _ }
+  claim if succeeds and result is some(held) {
+    any io.lock(path, _, is_shared) returned taken {
+      path == lock_path(isbn, store) and not is_shared and taken.file == held.file
+    }
+  }
 
-  io.lock("state/locks/{isbn}.{store}", 0s) catch io.Error { reason: :busy, .. } { return none }
+  io.lock(lock_path(isbn, store), 0s) catch io.Error { reason: :busy, .. } { return none }
 }
 
 pub fn list_books() -> List<Isbn> {
@@ -46,6 +52,8 @@ pub fn list_books() -> List<Isbn> {
 pub fn book_named(file: Str) -> Isbn? { Isbn.of(try file.strip_suffix(".json")) }
 
 fn book_path(isbn: Isbn) -> Path { "state/books/{isbn}.json" }
+
+fn encode_book(book: Book) -> List<u8> { json.encode(book).into_bytes() }
 
 fn decode_book(isbn: Isbn, saved: [u8]?) -> Book {
   json.decode_saved<Book>(saved else return Book.new()) catch e {
@@ -66,7 +74,7 @@ pub fn update_book<R: Owned, E>(isbn: Isbn, change: readonly fn(edit Book) -> R 
   io.update(book_path(isbn), saved => {
     var book = decode_book(isbn, saved)
     outcome = change(edit book)
-    json.encode(book).into_bytes()
+    encode_book(book)
   })
 
   take outcome else panic("an update that succeeds has called its function")

@@ -5,9 +5,11 @@ import cli
 import io
 import sockets
 import tasks
+import ./books
 import ./commands
 import ./folder
 import ./intake
+import ./pairs
 import ./sender
 import ./status
 import ./stores { StoreName, Stores }
@@ -16,6 +18,10 @@ import ./watcher
 // The claims on `deliver_next` cover every delivery, because there's no other way to make one.
 claim never uses commands.run except [sender.deliver_next]
 claim never uses programs except [commands.run]
+
+// Nor is there another way to record one as confirmed.
+claim never uses books.Book.finish except [sender.deliver_next]
+claim never uses pairs.Pair.confirm except [books.Book.finish]
 
 // Sends changes to listings to online bookstores. Run it in the folder that has stores.json.
 data Outbox { command: Command }

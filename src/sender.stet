@@ -101,8 +101,20 @@ fn deliver_next(isbn: Isbn, name: StoreName, store: Store, pace: Pace) -> Outcom
   // The pair is locked before its next delivery is chosen.
   claim before record_attempt(book, at, _, _) { folder.lock_pair(book, at) returned some(_) }
 
+  // The command gets that lock.
+  claim before commands.run(at, _, book, _, held) {
+    any folder.lock_pair(locked_book, locked_at) returned taken {
+      locked_book == book and locked_at == at and taken is some(mine) and mine.file == held.file
+    }
+  }
+
   // What's sent is on the disk first, so no crash can make it look as if it was never attempted.
   claim before commands.run(at, _, book, sent, _) { record_attempt(book, at, _, _) returned sent }
+
+  // What's recorded is how that command ended.
+  claim before Book.finish(_, at, sent, recorded, _) {
+    commands.run(at, _, isbn, sent, _) returned recorded
+  }
 
   lock = try folder.lock_pair(isbn, name)
   delivery = try record_attempt(isbn, name, store, pace)
@@ -128,6 +140,9 @@ fn deliver_next(isbn: Isbn, name: StoreName, store: Store, pace: Pace) -> Outcom
 
 fn record_attempt(isbn: Isbn, name: StoreName, store: Store, pace: Pace) -> Delivery? {
   claim if succeeds { io.update returned _ }
+  claim if succeeds and result is some(delivery) {
+    last folder.encode_book(saved) returned _ and saved.in_flight(name) == delivery
+  }
 
   now = Clock.now()
   folder.update_book(isbn, (edit book) => {
