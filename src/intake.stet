@@ -18,6 +18,9 @@ data Plan { file: Text, contents: List<u8>, stores: List<StoreName> }
 
 Plan is Json { is_saved = true }
 
+const plan_path: Path = "state/plan.json"
+const books_path: Path = "state/books"
+
 // Takes every file that's ready. Returns false if any was refused, or couldn't be moved.
 pub fn collect(stores: [StoreName]) -> Bool {
   _lock = io.lock("state/intake.lock")
@@ -34,6 +37,10 @@ pub fn collect(stores: [StoreName]) -> Bool {
 
   for arrival in inbox.survey() {
     if arrival.readiness is :waiting(_) { continue }
+
+    // A run may have been killed before its refusal reached the disk. After a power cut, that file
+    // would be judged again, against the books as this one leaves them.
+    io.sync("refused")
     io.Folder.open_to_edit("inbox").rename_new(arrival.name, arrival.name, into: taken) catch e {
       if e.reason is :missing { continue }  // Its editor has taken it back.
       if e.reason is not :denied { fail e }
@@ -50,6 +57,15 @@ pub fn collect(stores: [StoreName]) -> Bool {
 
 // The file is read again here, because it may have been replaced since the survey.
 fn accept_or_refuse(taken: io.Folder, name: Str, stores: [StoreName]) -> Bool {
+  // None of a file is queued until all of it has been checked, and none if it's refused.
+  claim before carry_out(plan) { check(plan) returned _ }
+  claim not (carry_out called and refuse called)
+
+  // A file isn't let go of until it has been accepted, now or earlier, or is among the refused.
+  claim before io.Folder.remove(_, _, _) {
+    carry_out returned _ or io.exists returned true or io.Folder.rename returned _
+  }
+
   contents = taken.read(name) catch e {
     if e.reason is not :denied | :link | :is_folder | :not_file { fail e }
     refuse(taken, name, filed_name(name, Random.bytes(16)), "it can't be read: {e.reason}")
@@ -91,6 +107,11 @@ fn refuse(taken: io.Folder, name: Str, file: Str, reason: Str) {
 // Fails with Invalid unless the whole plan can be carried out. Senders can't change that meanwhile,
 // since it doesn't depend on what has been delivered.
 fn check(plan: Plan) {
+  // A file isn't accepted before its date.
+  claim if succeeds and change_files.parse(plan.contents) returns file {
+    any Clock.now() returned now { file.date <= now }
+  }
+
   changes = change_files.parse(plan.contents)
   if changes.date > Clock.now() { fail Invalid { reason: "it's dated {changes.date}" } }
 
@@ -107,15 +128,22 @@ fn damaged_plan(reason: Str) -> folder.Damaged {
 }
 
 fn unfinished_plan() -> Plan? {
-  saved = io.read("state/plan.json") catch io.Error { reason: :missing, .. } { return none }
+  saved = io.read(plan_path) catch io.Error { reason: :missing, .. } { return none }
   json.decode_saved<Plan>(saved) catch e { fail damaged_plan("{e}") }
 }
 
 fn carry_out(plan: Plan) {
+  // The plan is on the disk before any book changes, and stays until all of them are there too.
+  claim before folder.update_book(_, _) { io.save(plan_path, _, _) returned _ }
+  claim before folder.update_book(_, _) { io.sync never called }
+  claim before io.remove(_, _) {
+    io.sync(books_path) returned _ and folder.update_book never failed
+  }
+
   changes = change_files.parse(plan.contents) catch e { fail damaged_plan(e.reason) }
 
   // An unfinished plan is saved again too, since its first save may not have reached the disk.
-  io.save("state/plan.json", json.encode(plan))
+  io.save(plan_path, json.encode(plan))
 
   for isbn, edits in changes.edits {
     folder.update_book(isbn, (edit book) => {
@@ -125,9 +153,9 @@ fn carry_out(plan: Plan) {
     })
   }
 
-  io.sync("state/books")  // A run that was killed may have replaced a book without this.
+  io.sync(books_path)  // A run that was killed may have replaced a book without this.
   io.make_folders("accepted")
   io.save("accepted/{plan.file}", plan.contents)
-  io.remove("state/plan.json")
+  io.remove(plan_path)
   Log.line("accepted {plan.file}")
 }

@@ -1,6 +1,7 @@
 // These tests run the real main on a simulated machine. The scripts in test/ use real processes.
+import sim
 import tasks
-import server/scenarios { read_file, run_command, wait, write_file }
+import server/scenarios { main_host, read_file, remove_file, run_command, wait, write_file }
 import ./helpers { drop, files_in, list, novel, price, saved_book, stores_json, trilogy, withdraw }
 
 fn with_outbox(scene: fn()) {
@@ -107,6 +108,75 @@ test "whatever fails, each file is taken whole and once" with scenarios {
     _ = simulate(() => run_command("collect"))
     expect run_command("collect").exit_code == 0
     expect_both_taken_once()
+  })
+}
+
+fn cut_power() {
+  main_host().power_loss()
+  main_host().start()
+}
+
+// What a killed run left unsynced looks saved to the next run, which mustn't build on it.
+test "a file that's accepted after a killed run survives a power cut" with scenarios {
+  with_outbox(() => {
+    drop("a.json", [list(novel, "59.70"), list(trilogy, "93")])
+    _ = simulate(only: [:crash], () => run_command("collect"))
+    expect run_command("collect").exit_code == 0
+    cut_power()
+    expect files_in("inbox") == [] and files_in("accepted").size == 1
+    for isbn in [novel, trilogy] { expect saved_book(isbn).pairs.get("jd")?.revision == 1 }
+  })
+}
+
+test "whatever fails, a refused file is kept with its reason, and none of it is queued"
+    with scenarios {
+  with_outbox(() => {
+    // It's old, so that it has the same reason even if the clock is set back as it's taken.
+    drop("a.json", [list(trilogy, "93"), price(novel, "49")], age: 1000 * 24h)
+    dropped = read_file("inbox/a.json")
+    _ = simulate(() => run_command("collect"))
+
+    // This listing would make the price possible, if the refused file were to come back.
+    has_next_file = each(false, true)
+    if has_next_file { drop("b.json", [list(novel, "59.70")]) }
+    _ = run_command("collect")
+    cut_power()
+    _ = run_command("collect")
+    expect files_in("inbox") == [] and files_in("state/taken") == []
+    expect files_in("accepted").size == if has_next_file { 1 } else { 0 }
+    expect refusal() == "{novel}: it isn't listed at any store\n"
+    kept = files_in("refused").filter(name => name.ends_with(".json"))
+    expect kept.map(name => read_file("refused/{name}")) == [dropped]
+    expect saved_book(trilogy).pairs.is_empty()
+  })
+}
+
+test "a file that's replaced by one dated in the future is never queued early" with scenarios {
+  with_outbox(() => {
+    expect run_command("collect").exit_code == 0
+    drop("a.json", [list(novel, "59.70")])
+    operation = each(1..=60)
+    _ = sim.pause_at_file_operation(
+      operation,
+      1m,
+      () => run_command("collect"),
+      _ => drop("a.json", [list(trilogy, "93")], age: -1h),
+    )
+
+    // So it had been taken by then.
+    if operation == 60 { expect saved_book(novel).is_pending("jd") }
+    expect saved_book(trilogy).pairs.is_empty()
+    expect files_in("inbox") == ["a.json"] or refusal().starts_with("it's dated ")
+  })
+}
+
+test "a file that a killed run had taken is refused if it's dated in the future" with scenarios {
+  with_outbox(() => {
+    drop("a.json", [list(novel, "59.70")], age: -1h)
+    write_file("state/taken/a.json", read_file("inbox/a.json") else panic("it was dropped"))
+    remove_file("inbox/a.json")
+    expect run_command("collect").exit_code == 1 and refusal().starts_with("it's dated ")
+    expect saved_book(novel).pairs.is_empty()
   })
 }
 
