@@ -1,0 +1,254 @@
+// Compares the real main with a plain model, written from SPEC.md, NOTES.md and README.md.
+//
+// The model combines nothing: it keeps what each store would show if it got every change.
+import io
+import json
+import server/scenarios { run_command, wait, write_file }
+import ./helpers { drop, files_in, novel, trilogy }
+import ./main as outbox
+
+table Shop | accepts: Str {
+  dangdang | "fields"
+  jd       | "records"
+  tmall    | "fields"
+}
+
+table Answer   | exit_code: u8 {
+  confirm      | 0
+  reject       | 65
+  lose_request | 1
+  lose_reply   | 1
+}
+
+type Action = list | price | withdraw
+type Shops = List<Shop> where it.size <= 3
+
+// With no `shops`, the file leaves out `stores`.
+data Wish { action: Action, is_novel: Bool, shops: Shops }
+
+type Wishes = List<Wish> where 1 <= it.size <= 2
+type Step = drop(Wishes) | send(Shop, Answer) | remove_or_restore(Shop)
+type Steps = List<Step> where it.size <= 16
+
+data Record { title: Text, author: Text, price: Text }
+data Place { isbn: Text, store: Text }
+
+data Line is json.Json {
+  store: Text,
+  isbn: Text,
+  revision: Int,
+  action: Text,
+  title: Text?,
+  author: Text?,
+  price: json.RawJson?,
+}
+
+port Stores {
+  receive(line: Str) -> u8
+}
+
+// It checks each line against those before it, and knows nothing of the editors' files.
+shared type FakeStores {
+  answer: Answer = :confirm,
+  shown: Map<Place, Record?> = Map(),
+  confirmed: Map<Place, Record?> = Map(),
+  has_rejected: Map<Place, Bool> = Map(),
+  unanswered: Map<Place, Text> = Map(),
+  newest_price: Map<Place, F64> = Map(),
+}
+
+FakeStores is Stores {
+  fn receive(edit self, text: Str) -> u8 {
+    line = json.try_decode<Line>(text) else panic("the line is invalid")
+    place = Place { isbn: line.isbn, store: line.store }
+
+    // Rule 4: what got no answer comes again, as it was.
+    expect (@unanswered.swap_remove(place) else text) == text
+
+    // Rule 2: each change's price is its number, so a lower price is an older one.
+    price = line.price?.text() else "-"
+    if price.to_float() is some(number) {
+      expect number >= (@newest_price.get(place) else 0.0)
+      @newest_price[place] = number
+    }
+
+    // Rule 3: a listing that was never attempted isn't withdrawn.
+    expect @newest_price.has(place)
+
+    record: Record? = match line.action {
+      "list" => Record { title: line.title else "-", author: line.author else "-", price }
+      "price" => {
+        expect line.store != "jd"
+        Record { ..record_at(@shown, place) else panic("a price came without a listing"), price }
+      }
+      "withdraw" => none
+      else => panic("the action is unknown")
+    }
+
+    if @answer is :confirm | :lose_reply { @shown[place] = record }
+    if @answer is :confirm { @confirmed[place] = record }
+    if @answer is :confirm | :reject {
+      @has_rejected[place] = @answer is :reject
+    } else {
+      @unanswered[place] = text
+    }
+
+    @answer.exit_code
+  }
+}
+
+with Stores = FakeStores {}
+
+fn record_at(records: Map<Place, Record?>, place: Place) -> Record? { try records.get(place) }
+
+fn store_command() -> u8 {
+  input = io.read_stdin() catch _ { return 1 }
+  Stores.receive(input.utf8_lossy())
+}
+
+// `wanted` has none for a book that has been withdrawn, and no entry if it was never listed.
+type Model { wanted: Map<Place, Record?> = Map(), in_use: List<Shop> = Shop.all, changes: Int = 0 }
+
+fn Wish.isbn(self) -> Text {
+  if @is_novel { novel } else { trilogy }
+}
+
+fn record_numbered(number: Int) -> Record {
+  Record { title: "书{number}", author: "作者{number}", price: "{number}.00" }
+}
+
+fn Wish.entry(self, number: Int) -> Text {
+  Record { title, author, price } = record_numbered(number)
+  var fields = "\"action\":\"{@action.name}\",\"isbn\":\"{@isbn()}\""
+  if @action is :list { fields += ",\"title\":\"{title}\",\"author\":\"{author}\"" }
+  if @action is not :withdraw { fields += ",\"price\":{price}" }
+  if @shops.size > 0 {
+    fields += ",\"stores\":{json.encode(@shops.map(shop => copy shop.name))}"
+  }
+
+  "\{{fields}}"
+}
+
+// Returns false if the change is impossible.
+fn Model.make(edit self, wish: Wish, number: Int) -> Bool {
+  var count = 0
+  for shop in Shop.all {
+    place = Place { isbn: wish.isbn(), store: shop.name }
+    is_named = wish.shops.has(shop)
+    if wish.shops.size > 0 and not is_named { continue }
+
+    is_possible = match wish.action {
+      :list => @in_use.has(shop) or (is_named and @wanted.has(place))
+      :price => record_at(@wanted, place) is not none
+      :withdraw => @wanted.has(place)
+    }
+
+    if is_named and not is_possible { return false }
+    if not is_possible { continue }
+
+    count += 1
+    @wanted[place] = match wish.action {
+      :list => record_numbered(number)
+      :price => record_at(@wanted, place).map(record => Record { ..record, price: "{number}.00" })
+      :withdraw => none
+    }
+  }
+
+  count > 0
+}
+
+fn Model.write_stores(self) {
+  entries = @in_use.map(shop => {
+    "\"{shop.name}\":\{\"accepts\":\"{shop.accepts}\",\"command\":[\"deliver\"]}"
+  })
+
+  write_file("stores.json", "\{{entries.join(",")}}")
+}
+
+fn Model.play(edit self, step: Step) {
+  match step {
+    :drop(wishes) => {
+      var changed = copy self, entries = List<Text>(), is_valid = true
+      for wish in wishes {
+        @changes += 1
+        entries.push(wish.entry(@changes))
+        if not changed.make(wish, @changes) { is_valid = false }
+      }
+
+      // Rule 6: the file is taken whole, or refused.
+      wait(1s)
+      drop("change.json", entries)
+      expect run_command("collect").exit_code == if is_valid { 0 } else { 1 }
+      expect files_in("inbox") == []
+      if is_valid { @wanted = changed.wanted }
+    }
+    :send(shop, answer) => {
+      Stores.answer = answer
+      exit_code = run_command("send --store {shop.name}").exit_code
+      expect (exit_code == 2) == not @in_use.has(shop)
+    }
+    :remove_or_restore(shop) => {
+      if @in_use.has(shop) { @in_use.retain(other => other != shop) } else { @in_use.push(shop) }
+      @write_stores()
+    }
+  }
+}
+
+// Rule 7: each row shows what its store last confirmed. Returns the rows' words.
+fn Model.checked_table(self) -> List<List<Text>> {
+  rows = run_command("status").stdout
+    .lines()
+    .filter(line => line.starts_with("978"))
+    .map(line => line.words().map(word => copy word))
+  expect rows.size == @wanted.size
+  for row in rows {
+    place = Place { isbn: row[0], store: row[2] }
+    expect @wanted.has(place)
+    if record_at(Stores.confirmed, place) is some(record) {
+      expect row[1] == record.title and row[3] == "¥{record.price}"
+    } else {
+      expect row[3] == "-"
+    }
+
+    expect (row[4] != "-") == Stores.unanswered.has(place)
+    expect (row.last() != "-") == (Stores.has_rejected.get(place) else false)
+  }
+
+  rows
+}
+
+fn check_steps(steps: [Step]) {
+  scenarios.run(outbox.main, autostart: false, other_programs: _ => store_command(), () => {
+    var model = Model {}
+    model.write_stores()
+    for step in steps {
+      model.play(step)
+      _ = model.checked_table()
+    }
+
+    // Every store comes back, and confirms whatever is left.
+    model.in_use = Shop.all
+    model.write_stores()
+    Stores.answer = :confirm
+    expect run_command("send").exit_code == 0
+    expect model.checked_table().all(row => row[4] == "-" and row[5] == "-")
+
+    // Rule 1: unless a store has rejected its last delivery, it shows what the editors asked for.
+    for place, record in model.wanted {
+      expect Stores.has_rejected.get(place) == true or record_at(Stores.shown, place) == record
+    }
+  })
+}
+
+test "the outbox agrees with the model from an empty folder" (steps: Steps) with scenarios {
+  set_time_limit(120s)
+  check_steps(steps)
+}
+
+// Random changes to an unlisted book are mostly refused, so this reaches much further.
+test "the outbox agrees with the model once books are on sale" (steps: Steps) with scenarios {
+  set_time_limit(120s)
+  listings = [true, false].map(is_novel => Wish { action: :list, is_novel, shops: [] })
+  start: List<Step> = [:drop(listings), :send(:dangdang, :confirm), :send(:jd, :confirm)]
+  check_steps(start + steps)
+}
