@@ -81,6 +81,16 @@ test "each mistake is named" {
   expect reason_for(sample.replace(right, wrong)).contains(named)
 }
 
+test "an ISBN with any one digit wrong is refused" {
+  isbn = "9787020002207"
+  for at in 0..isbn.size {
+    for digit in 0..10 {
+      typed = "{isbn[..at]}{digit}{isbn[at + 1..]}"
+      expect (parse_isbn(typed) is not none) == (typed == isbn)
+    }
+  }
+}
+
 test "no part of a file passes for a whole one" {
   for size in 0..sample.size { expect parse(sample.bytes[..size]) fails Invalid { .. } }
 }

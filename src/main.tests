@@ -180,6 +180,37 @@ test "a file that a killed run had taken is refused if it's dated in the future"
   })
 }
 
+test "a file goes to the same stores for all its books, if they change after a kill"
+    with scenarios {
+  with_outbox(() => {
+    drop("a.json", [list(novel, "59.70"), list(trilogy, "93")])
+    _ = simulate(only: [:crash], () => run_command("collect"))
+    write_file("stores.json", `{"tmall": {"accepts": "records", "command": ["tmall"]}}`)
+    expect run_command("collect").exit_code == 0 and files_in("accepted").size == 1
+    expect saved_book(novel).pairs.size > 0
+      and saved_book(novel).pairs.keys() == saved_book(trilogy).pairs.keys()
+  })
+}
+
+test "no file overtakes a plan that can't be read" with scenarios {
+  with_outbox(() => {
+    write_file("state/plan.json", "?")
+    drop("a.json", [list(novel, "59.70")])
+    result = run_command("collect")
+    expect result.exit_code == 1 and result.stderr.contains("state/plan.json")
+    expect files_in("inbox") == ["a.json"] and read_file("state/plan.json") == "?"
+  })
+}
+
+test "a folder that was taken in place of a file is refused, and holds nothing up" with scenarios {
+  with_outbox(() => {
+    write_file("state/taken/a.json/inside", "")
+    drop("b.json", [list(novel, "59.70")])
+    expect run_command("collect").exit_code == 1 and refusal().starts_with("it can't be read")
+    expect files_in("state/taken") == [] and saved_book(novel).is_pending("jd")
+  })
+}
+
 test "three runs at once take each file once" with scenarios {
   with_outbox(() => {
     drop_two_files()

@@ -54,6 +54,7 @@ shared type FakeStores {
   confirmed: Map<Place, Record?> = Map(),
   has_rejected: Map<Place, Bool> = Map(),
   unanswered: Map<Place, Text> = Map(),
+  revisions: Map<Place, Int> = Map(),
   newest_price: Map<Place, F64> = Map(),
 }
 
@@ -62,8 +63,14 @@ FakeStores is Stores {
     line = json.try_decode<Line>(text) else panic("the line is invalid")
     place = Place { isbn: line.isbn, store: line.store }
 
-    // Rule 4: what got no answer comes again, as it was.
-    expect (@unanswered.swap_remove(place) else text) == text
+    // Rule 4: what got no answer comes again, as it was. Anything else has a higher revision.
+    if @unanswered.swap_remove(place) is some(earlier) {
+      expect text == earlier
+    } else {
+      expect line.revision > (@revisions.get(place) else 0)
+    }
+
+    @revisions[place] = line.revision
 
     // Rule 2: each change's price is its number, so a lower price is an older one.
     price = line.price?.text() else "-"

@@ -1,8 +1,9 @@
 // These tests run the real main against fake stores, whose commands are simulated processes.
 import io
 import json
+import sim
 import tasks
-import server/scenarios { run_command, start_command, wait, write_file }
+import server/scenarios { main_host, read_file, run_command, start_command, wait, write_file }
 import ./helpers { drop, list, novel, price, saved_book, stores_json, trilogy, withdraw }
 import ./main as outbox
 
@@ -122,6 +123,60 @@ test "a rejected change isn't sent again" with scenarios {
   })
 }
 
+test "what's waiting behind a rejected change is sent in the same run" with scenarios {
+  with_shops(() => {
+    Shops.exit_code = 1
+    expect send([list(novel, "59.70")]).0 == 1
+    Shops.exit_code = 65
+    expect send([price(novel, "49")])
+      == (1, ["dangdang list 49.00", "dangdang list 59.70", "jd list 49.00", "jd list 59.70"])
+  })
+}
+
+test "a refused file or a damaged book is reported, and the other books are sent" with scenarios {
+  with_shops(() => {
+    if each(false, true) {
+      drop("early.json", [price(trilogy, "80")])
+    } else {
+      write_file("state/books/{trilogy}.json", "?")
+    }
+
+    expect send([list(novel, "59.70")]) == (1, ["dangdang list 59.70", "jd list 59.70"])
+  })
+}
+
+test "a store that's removed gets nothing until it's back, and then what it missed" with scenarios {
+  with_shops(() => {
+    expect send([list(novel, "59.70")]).0 == 0
+    write_file("stores.json", `{"dangdang": {"accepts": "fields", "command": ["dangdang"]}}`)
+    expect send([withdraw(novel)]) == (0, ["dangdang withdraw -"])
+    write_file("stores.json", stores_json)
+    expect send([]) == (0, ["jd withdraw -"])
+  })
+}
+
+test "an answer isn't recorded in a book that was restored during the delivery" with scenarios {
+  with_shops(() => {
+    drop("new.json", [list(novel, "59.70")])
+    expect run_command("collect").exit_code == 0
+    backup = read_file("state/books/{novel}.json") else panic("it was collected")
+    Shops.delay = 30s
+    sender = start_command("send --store jd")
+    wait(5s)
+    write_file("state/books/{novel}.json", backup)
+    expect sender.wait_for_exit(1m) == 1 and sender.stderr().contains("replaced during a delivery")
+    expect read_file("state/books/{novel}.json") == backup
+  })
+}
+
+test "a sender takes turns between stores that are equally slow" with scenarios {
+  with_shops(() => {
+    Shops.delay = 10s
+    expect send([list(novel, "59.70"), list(trilogy, "93")]).0 == 0
+    expect Shops.received[..2] == ["dangdang list 59.70", "jd list 59.70"]
+  })
+}
+
 test "a command that hangs is stopped, and its delivery stays in flight" with scenarios {
   with_shops(() => {
     Shops.delay = 1h
@@ -188,6 +243,28 @@ test "whatever fails, three senders leave every store with the last prices" with
   })
 }
 
+test "three senders that collect as others deliver send nothing twice, and lose nothing"
+    with scenarios {
+  with_shops(() => {
+    drop("new.json", [list(novel, "59.70")])
+    expect run_command("collect").exit_code == 0
+    results = simulate(only: [], () => tasks.map_index(3, at => {
+      if at == 2 {
+        wait(20ms * Sim.below(10))
+        drop("sale.json", [price(novel, "49")])
+      }
+
+      run_command("send")
+    }))
+
+    expect results.all(result => result.exit_code == 0)
+    expect Set.of(Shops.received).size == Shops.received.size
+    for store in ["dangdang", "jd"] {
+      expect Shops.shown[(store, novel)] == "49.00" and not saved_book(novel).is_pending(store)
+    }
+  })
+}
+
 test "watchers share the work, and back off together from a store that's down" with scenarios {
   with_shops(() => {
     watchers = [start_command("watch --store jd"), start_command("watch --store jd")]
@@ -236,5 +313,33 @@ test "a watcher pauses while the list of stores is invalid, and then uses the ne
     write_file("stores.json", `{"tmall": {"accepts": "records", "command": ["tmall"]}}`)
     wait(20s)
     expect Shops.received == ["tmall list 59.70"]
+  })
+}
+
+test "a watcher leaves the inbox for ten seconds after it refuses a file" with scenarios {
+  with_shops(() => {
+    drop("early.json", [price(novel, "49")])
+    _ = start_command("watch --store jd")
+    wait(2s)
+    drop("new.json", [list(novel, "59.70")])
+    wait(7s)
+    expect Shops.received == []
+    wait(4s)
+    expect Shops.received == ["jd list 59.70"]
+  })
+}
+
+test "a watcher comes back to a book that it couldn't read" with scenarios {
+  with_shops(() => {
+    drop("new.json", [list(novel, "59.70")])
+    expect run_command("collect").exit_code == 0
+    main_host().edit_disk(disk => disk.denied.push("state/books/{novel}.json"))
+    _ = start_command("watch --store jd")
+    wait(5s)
+    expect Shops.received == []
+
+    main_host().edit_disk(disk => disk.denied.clear())
+    wait(5m)
+    expect Shops.received == ["jd list 59.70"]
   })
 }
