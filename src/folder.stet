@@ -53,7 +53,12 @@ pub fn book_named(file: Str) -> Isbn? { Isbn.of(try file.strip_suffix(".json")) 
 
 fn book_path(isbn: Isbn) -> Path { "state/books/{isbn}.json" }
 
-fn encode_book(book: Book) -> List<u8> { json.encode(book).into_bytes() }
+fn encode_book(book: Book) -> List<u8> {
+  // What's saved reads back as the same book, so a history carries on from one run to the next.
+  claim every isbn: Isbn { decode_book(isbn, result) == book }
+
+  json.encode(book).into_bytes()
+}
 
 fn decode_book(isbn: Isbn, saved: [u8]?) -> Book {
   json.decode_saved<Book>(saved else return Book.new()) catch e {

@@ -144,6 +144,11 @@ fn record_attempt(isbn: Isbn, name: StoreName, store: Store, pace: Pace) -> Deli
     last folder.encode_book(saved) returned _ and saved.in_flight(name) == delivery
   }
 
+  // Another sender may have just had its turn, so the delay is judged on the book that's saved.
+  claim before Book.start(latest, at, _) {
+    any Clock.now() returned time { latest.is_due(at, pace, time) }
+  }
+
   now = Clock.now()
   folder.update_book(isbn, (edit book) => {
     if book.is_due(name, pace, now) { book.start(name, store.accepts) } else { none }
