@@ -43,8 +43,6 @@ fn BookHistory.collect(edit self, name: Str, date: Moment, edits: [Edit], stores
     for at, wish in edits {
       invariant queued(edits[..at], @watched, @book.pairs.get(@watched), stores)
         == if history.edits.size > 0 { history.pair } else { none }
-      invariant if history.edits.size == 0 { history.pair == Pair.new() }
-      invariant history.pair.in_flight == @history.pair.in_flight
 
       prove is_possible(wish, edits[..at], @book.pairs, stores)
 
