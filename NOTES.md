@@ -8,6 +8,9 @@
 - **What makes a price older?** The spec doesn't say, and a file's own times don't survive every
   way of copying it. So each file of changes states its date, and one that's dated before a book's
   latest change is refused.
+- **Should a new record reach a store that's been removed for a while?** Today it gets prices,
+  withdrawals and any change that names it, but not a listing that has no `stores`. So if a book is
+  listed again meanwhile, that store keeps the old record, and its price, when it's back.
 
 ## Rules that must always hold
 1. Once a store has confirmed everything, it shows the listing that it would show had every change
@@ -27,6 +30,10 @@
   if it has a later date. Changes that depend on each other are safest in one file.
 - A file with the same name and contents as one in accepted/ does nothing. To ask again for a change
   that a store rejected, give it a new date.
+- A file that's dated in the future is refused, and doesn't wait, if it replaces a ready one just as
+  that's taken, or if the clock is set back just then.
+- A power cut just after a file is refused may have it judged again, before any other file.
+- A store that a change names twice gets it once.
 - An invalid file is only refused once it has been unchanged for 10 seconds, and isn't known to be
   open, since it may be incomplete.
 - Hidden files in the inbox are ignored. Links, folders, unreadable files and names that don't end

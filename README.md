@@ -80,32 +80,45 @@ act on a request after the command has ended, pass it on, so that the store can 
 
 ## What's proved
 
-For one book at one store, after any sequence of changes, attempts, lost answers and rejections
-(src/histories.stet), given a store that carries out what it confirms, and acts only while its
-command runs:
+For each of a book's stores, after any sequence of files, attempts, lost answers and rejections
+(src/histories.stet and src/book_histories.stet). This takes it as given that a store carries out
+what it confirms, and acts only while its command runs, and that a pair has one delivery at a time.
 
 - When nothing is pending or rejected, the store shows what it would had every change been sent one
   by one, and that's what is recorded as confirmed.
 - Prices are sent in the order that they were queued. An older one never follows a newer one.
-- A listing and its withdrawal never cancel out once the listing has been attempted. When nothing is
-  pending, a withdrawn book is off sale, unless the store rejected the withdrawal.
+- A listing and its withdrawal never cancel out once the listing has been attempted, and they do if
+  nothing has ever been attempted there. When nothing is pending, a withdrawn book is off sale,
+  unless the store rejected the withdrawal.
+- Until the store answers an attempt, nothing else is sent, and the attempt isn't altered.
+- What's recorded as confirmed or rejected is just what that store has said.
 
-Also:
+The other proofs are each about one step, and not about a whole run:
 
-- A book's changes are only queued in the order of their dates.
-- Queuing a change, or trying again, doesn't alter the delivery that's in flight.
-- A command is only run after a lock has been taken and its book has been saved. That it's the right
-  lock, and that the save records the attempt, is only tested.
+| Step | Proved | Only tested |
+|-|-|-|
+| Queuing a file's changes to a book | Each store gets exactly the changes that are for it (src/routing.stet), once and in order. They're refused if they're out of date or impossible, and for no other reason | Reading the file, the order in which files are taken, and giving each book its own changes |
+| Taking a file | It's checked, and its date has come, before it's queued. Its plan is saved before any book changes, and is only removed after the books have been synced | That this takes it whole and once through any crash, or keeps it with a reason |
+| Saving a book | What's written reads back as the same book | That it goes to that book's file, and lasts |
+| Starting a command | The pair's lock is taken first, and the command gets a copy of it. The book is saved first, with that delivery in flight. A store that accepts `records` never gets a price by itself, unless that was already in flight | That each pair has a lock of its own, which lasts until all the command's processes have ended. The line that the command gets |
+| Recording its ending | A delivery is only confirmed if its command exited with 0. No other store's queue changes | Time limits, and processes that are left running |
+| Retrying | A pending pair is only held back after it got no answer, and for under 10 minutes | The exact delays, and that senders get round to every pair |
+| A row of the table | CONFIRMED is the confirmed price or `-`, and a confirmed price has that listing's title. The last three columns are `-` only if there's nothing to show | Their wording, which rows are printed, and the lists of files |
 
-## What's only tested
+The proofs cover calls that return. They don't rule out a panic, and they trust Stet's libraries and
+the operating system.
 
-Reading the editors' files, choosing a change's stores, the line that a command gets, the table and
-the retries are tested by example. So is that a listing which was never attempted does cancel out.
+## How the rest is tested
 
-That a file is taken whole and once, and that nothing queued is lost, is tested with simulated
-kills, power cuts, failing disks and several senders at once. That a pair stays locked until its
-command and all that it started have ended, even if the sender is killed, is tested with real
-processes.
+- src/model.tests runs the whole program on generated files, answers and changes to stores.json. It
+  compares what the stores get, and the table, with a plain model that combines nothing.
+- Simulations add kills, power cuts, a kill and then a power cut, failing disks, a file that's
+  replaced as it's taken, and several senders at once.
+- The scripts in test/ use real processes. They kill senders during deliveries, to see that a pair
+  stays locked, and send a large catalog.
+
+## What's checked as it runs
 
 Each time a book's saved state is read, it's checked against the queue's rules. One that fails is
-reported and left as it is, and the other books go on.
+reported and left as it is, and the other books go on. An answer is only recorded if the book still
+has that delivery in flight.
