@@ -155,6 +155,18 @@ test "a store that's removed gets nothing until it's back, and then what it miss
   })
 }
 
+test "a store that's removed while a book is listed again gets the new record when it's back"
+    with scenarios {
+  with_shops(() => {
+    expect send([list(novel, "59.70")]).0 == 0
+    write_file("stores.json", `{"dangdang": {"accepts": "fields", "command": ["dangdang"]}}`)
+    expect send([each(price(novel, "49"), withdraw(novel))]).0 == 0
+    expect send([list(novel, "80")]) == (0, ["dangdang list 80.00"])
+    write_file("stores.json", stores_json)
+    expect send([]) == (0, ["jd list 80.00"])
+  })
+}
+
 test "an answer isn't recorded in a book that was restored during the delivery" with scenarios {
   with_shops(() => {
     drop("new.json", [list(novel, "59.70")])
