@@ -102,14 +102,13 @@ pub fn Book.with_edits(self, file: Str, date: Moment, edits: [Edit], stores: [St
         and every at in 0..edits.size { is_possible(edits[at], edits[..at], @pairs, stores) })
   }
 
-  // The harms. A book that the file ends by withdrawing isn't left wanted at any store that was
-  // meant, and a store is never affected by a file whose edits all name other stores.
-  claim if succeeds
-      and @last_file != file
-      and edits.last() is some(last)
-      and last.change is :withdraw {
+  // The harms. No store that the file's last edit was meant for is left without it, whether or not
+  // it's in `stores` today. And a store is never affected by a file whose edits all name others.
+  claim if succeeds and @last_file != file and edits.last() is some(last) {
     every store: StoreName {
-      if last.stores?.has(store) else true { result.pairs.get(store)?.wanted is none }
+      if (last.stores?.has(store) else true) and result.pairs.get(store) is some(pair) {
+        after(last.change, pair.wanted) == pair.wanted
+      }
     }
   }
 

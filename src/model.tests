@@ -145,7 +145,7 @@ fn Model.make(edit self, wish: Wish, number: Int) -> Bool {
     if wish.shops.size > 0 and not is_named { continue }
 
     is_possible = match wish.action {
-      :list => @in_use.has(shop) or (is_named and @wanted.has(place))
+      :list => @in_use.has(shop) or @wanted.has(place)
       :price => record_at(@wanted, place) is not none
       :withdraw => @wanted.has(place)
     }
