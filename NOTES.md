@@ -8,9 +8,6 @@
 - **What makes a price older?** The spec doesn't say, and a file's own times don't survive every
   way of copying it. So each file of changes states its date, and one that's dated before a book's
   latest change is refused.
-- **Should a new record reach a store that's been removed for a while?** Today it gets prices,
-  withdrawals and any change that names it, but not a listing that has no `stores`. So if a book is
-  listed again meanwhile, that store keeps the old record, and its price, when it's back.
 
 ## Rules that must always hold
 1. Once a store has confirmed everything, it shows the listing that it would show had every change
@@ -46,7 +43,8 @@
 - A command that exits with 0 but leaves a process running for over a second has given no answer.
   That process is killed.
 - A store that's added gets only the listings that are collected from then on. One that's removed
-  keeps its rows and its queue, and nothing is sent to it until it's back.
+  keeps its rows, and changes to those books are still queued for it. Nothing is sent to it until
+  it's back, and it doesn't get the books that were first listed meanwhile.
 - A watcher notices an edit of stores.json, and pauses while that's invalid. After a file is refused,
   it leaves the inbox for 10 seconds.
 - One sender shares its time about equally among the stores that have something pending.

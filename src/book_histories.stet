@@ -47,7 +47,7 @@ fn BookHistory.collect(edit self, name: Str, date: Moment, edits: [Edit], stores
       prove is_possible(wish, edits[..at], @book.pairs, stores)
 
       is_meant = wish.stores?.has(@watched) else match wish.change {
-        :list(_) => stores.has(@watched)
+        :list(_) => stores.has(@watched) or history.edits.size > 0
         :price(_) => history.one_by_one is not none
         :withdraw => history.edits.size > 0
       }

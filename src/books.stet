@@ -193,7 +193,8 @@ fn Book.targets(self, wish: Edit, stores: [StoreName]) -> Set<StoreName> {
   }
 
   found = match wish.change {
-    :list(_) => Set.of(stores)
+    // This includes a store that has been removed, so that it's up to date when it's back.
+    :list(_) => Set.of(stores).union(Set.of(@pairs.keys()))
     :price(_) => Set.of(@pairs.keys().filter(store => @pairs[store].wanted is not none))
     // This includes a store that has rejected a withdrawal, so that it can be asked again.
     :withdraw => Set.of(@pairs.keys())

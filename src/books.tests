@@ -46,11 +46,11 @@ test "a store that has been removed still gets the changes to a book that it has
   expect book.with_named(change, ["jd"], ["dangdang"]).pairs["jd"].revision == 2
 }
 
-test "without names, a removed store gets prices and withdrawals, but no listing" {
+test "a removed store gets those changes even if they name no stores" {
   book = Book.new().with_one(1, :list(novel))
-  (change, revision) = each<(Change, Int)>((:list(novel), 1), (:price(49.00), 2), (:withdraw, 2))
+  change: Change = each(:list(Listing { ..novel, price: 49.00 }), :price(49.00), :withdraw)
   changed = book.with_edits("b", at(2), [Edit { change, stores: none }], ["dangdang"])
-  expect changed.pairs["jd"].revision == revision
+  expect changed.pairs["jd"].revision == 2 and changed.pairs["jd"] == changed.pairs["dangdang"]
 }
 
 test "a change that's dated before the latest is refused, and a tie isn't" {

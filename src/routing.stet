@@ -6,12 +6,7 @@ import ./stores { StoreName }
 
 // `pair` is none if the book has never been listed at the store.
 pub spec fn is_for(wish: Edit, store: StoreName, pair: Pair?, stores: [StoreName]) -> Bool {
-  if wish.stores is some(named) { return named.has(store) }
-  match wish.change {
-    :list(_) => stores.has(store)
-    :price(_) => pair?.wanted is not none
-    :withdraw => pair is not none
-  }
+  if wish.stores is some(named) { named.has(store) } else { can_take(wish, store, pair, stores) }
 }
 
 pub spec fn can_take(wish: Edit, store: StoreName, pair: Pair?, stores: [StoreName]) -> Bool {
