@@ -67,6 +67,29 @@ test "a file that's dated in the future waits for its time, and holds nothing up
   })
 }
 
+// Collects, with a pause just before one of the run's file operations. Returns false if the run
+// ended before that.
+fn collect_with_pause(operation: Int, meanwhile: concurrent fn()) -> Bool {
+  (_, paused) =
+    sim.pause_at_file_operation(operation, 1m, () => run_command("collect"), _ => meanwhile())
+  paused is not none
+}
+
+test "two files whose date comes during a collection are still taken by name" with scenarios {
+  with_outbox(() => {
+    expect run_command("collect").exit_code == 0
+    drop("a.json", [list(novel, "59.70")], age: -10s)
+    drop("b.json", [list(novel, "49")], age: -10s)
+    operation = each(1..=60)
+    was_paused = collect_with_pause(operation, () => wait(20s))
+    if operation == 60 { expect not was_paused }  // So no operation was left out.
+
+    wait(20s)
+    expect run_command("collect").exit_code == 0
+    expect saved_book(novel).pairs["jd"].wanted?.price == 49.00
+  })
+}
+
 test "half a file is only refused once it has stopped changing" with scenarios {
   with_outbox(() => {
     for name in ["half.json", "half.json.part", ".half.json"] { write_file("inbox/{name}", `{"da`) }
