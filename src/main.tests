@@ -90,6 +90,23 @@ test "two files whose date comes during a collection are still taken by name" wi
   })
 }
 
+test "whenever their dates come, waiting files are taken by date and then by name" with scenarios {
+  set_time_limit(120s)
+  with_outbox(() => {
+    expect run_command("collect").exit_code == 0
+    files = ["a", "b", "c"].map(name => (each(0s, 10s, 12s), copy name))
+    for (delay, name) in files { drop("{name}.json", [list(novel, "1")], age: -delay) }
+
+    operation = each(1..=60)
+    (first, _) =
+      sim.pause_at_file_operation(operation, 1m, () => run_command("collect"), _ => wait(20s))
+    wait(20s)
+    log = first.stderr + run_command("collect").stderr
+    expect log.lines().map(line => copy line.cut('-').0)
+      == files.sorted().map(file => "accepted {file.1}")
+  })
+}
+
 test "half a file is only refused once it has stopped changing" with scenarios {
   with_outbox(() => {
     for name in ["half.json", "half.json.part", ".half.json"] { write_file("inbox/{name}", `{"da`) }
