@@ -12,12 +12,15 @@ pub data Arrival { name: Text, readiness: Readiness }
 
 // Returns the files in the order to take them: by date, and then by name.
 pub fn survey() -> List<Arrival> {
+  // All the files are judged at one moment, so none is due while one that comes before it isn't.
+  now = Clock.now()
+
   // Editors can write to this folder, so links in it aren't followed.
   inbox = io.Folder.open_to_read("inbox") catch io.Error { reason: :missing, .. } { return [] }
   var arrivals = List<Arrival>()
   for name in inbox.list_names() {
     if name.starts_with(".") { continue }
-    readiness = inspect(inbox, name) catch e {
+    readiness = inspect(inbox, name, now) catch e {
       match e.reason {
         :missing => continue
         :denied | :link | :is_folder | :not_file | :changed => :waiting("{e.reason}")
@@ -32,7 +35,7 @@ pub fn survey() -> List<Arrival> {
   arrivals
 }
 
-fn inspect(inbox: io.Folder, name: Str) -> Readiness {
+fn inspect(inbox: io.Folder, name: Str, now: Moment) -> Readiness {
   if not name.lower_ascii().ends_with(".json") { return :waiting("its name doesn't end in .json") }
 
   contents = inbox.read(name)
@@ -45,7 +48,7 @@ fn inspect(inbox: io.Folder, name: Str) -> Readiness {
   }
 
   // If a mistyped year were taken now, every later change to those books would be out of date.
-  if file.date > Clock.now() { :waiting("it's dated {file.date}") } else { :due(file.date) }
+  if file.date > now { :waiting("it's dated {file.date}") } else { :due(file.date) }
 }
 
 fn may_be_incomplete(inbox: io.Folder, name: Str) -> Bool {
