@@ -30,3 +30,27 @@ echo "$listing" > "inbox/$(printf '\272\354\302\245').json"
 "$PROGRAM" collect
 test "$(ls accepted | wc -l)" = 3
 test "$(ls inbox | wc -l)" = 3
+
+# A whole file waits too while it's open, since its editor may yet save it again.
+new_price() {
+  echo "{\"date\": \"2020-01-02T09:00:00+08:00\", \"changes\": [{\"action\": \"price\",
+    \"isbn\": \"9787020002207\", \"price\": $1}]}"
+}
+
+new_price 49 > inbox/sale.json
+exec 3<> inbox/sale.json
+"$PROGRAM" collect 3>&-
+new_price 45 >&3
+exec 3>&-
+"$PROGRAM" collect
+"$PROGRAM" status | grep 'list at ¥45.00' || { echo "what was saved last is lost"; exit 1; }
+
+# If it was opened just as it was taken, what's then saved is kept among the refused.
+new_price 39 > state/taken/late.json
+exec 3<> state/taken/late.json
+if "$PROGRAM" collect 3>&-; then echo "an open file was accepted"; exit 1; fi
+new_price 35 >&3
+exec 3>&-
+grep -q '"price": 35' refused/late-*.json
+grep -q 'open' refused/late-*.txt
+"$PROGRAM" status | grep 'list at ¥45.00'
