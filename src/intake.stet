@@ -66,6 +66,13 @@ fn accept_or_refuse(taken: io.Folder, name: Str, stores: [StoreName]) -> Bool {
     carry_out returned _ or io.exists returned true or io.Folder.rename returned _
   }
 
+  // Nor is one read while it's known to be open, since what's written to it next would be lost.
+  claim before io.Folder.read(_, read_name, _) {
+    any io.Folder.is_open_for_writing(_, asked) returned is_open {
+      asked == read_name and is_open != true
+    }
+  }
+
   contents = taken.read(name) catch e {
     if e.reason is not :denied | :link | :is_folder | :not_file { fail e }
     refuse(taken, name, filed_name(name, Random.bytes(16)), "it can't be read: {e.reason}")
