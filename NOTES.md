@@ -28,11 +28,11 @@
 - A file with the same name and contents as one in accepted/ does nothing. To ask again for a change
   that a store rejected, give it a new date.
 - A file that's dated in the future is refused, and doesn't wait, if it replaces a ready one just as
-  that's taken, or if the clock is set back just then.
+  that's taken, or if the clock is set back just then. So is one that's opened for writing just then.
 - A power cut just after a file is refused may have it judged again, before any other file.
 - A store that a change names twice gets it once.
-- An invalid file is only refused once it has been unchanged for 10 seconds, and isn't known to be
-  open, since it may be incomplete.
+- An invalid file is only refused once it has been unchanged for 10 seconds, since it may be
+  incomplete.
 - Hidden files in the inbox are ignored. Links, folders, unreadable files and names that don't end
   in .json stay there, and are shown below the table.
 - An ISBN has 13 digits and a correct check digit. A price has at most two places, and may be 0.

@@ -52,6 +52,9 @@ Editors need to write to inbox/ and refused/, and shouldn't be able to write any
 A file is UTF-8 JSON, and its name ends in .json. It's accepted or refused as a whole, and goes to
 accepted/ or refused/, where a .txt file beside it says why.
 
+Finish a file elsewhere, and then copy or move it in. One that's open for writing is left until it's
+closed, but the outbox can only see that for a local file of its own user's, unless it runs as root.
+
 - `date` says when the changes were decided. The file waits in the inbox until then. It's refused if
   one of its books already has a change with a later date.
 - `list` lists a book, or replaces its record. `price` changes its price, in yuan. `withdraw` removes it.

@@ -37,6 +37,7 @@ pub fn survey() -> List<Arrival> {
 
 fn inspect(inbox: io.Folder, name: Str, now: Moment) -> Readiness {
   if not name.lower_ascii().ends_with(".json") { return :waiting("its name doesn't end in .json") }
+  if inbox.is_open_for_writing(name) == true { return :waiting("it's still open") }
 
   contents = inbox.read(name)
   file = change_files.parse(contents) catch _ {
@@ -54,5 +55,5 @@ fn inspect(inbox: io.Folder, name: Str, now: Moment) -> Readiness {
 fn may_be_incomplete(inbox: io.Folder, name: Str) -> Bool {
   stat = inbox.stat(name) else fail inbox.error(name, :missing)
   age = Clock.now() - stat.modified.moment()
-  -settling_time < age < settling_time or inbox.is_open_for_writing(name) == true
+  -settling_time < age < settling_time
 }

@@ -73,9 +73,14 @@ fn accept_or_refuse(taken: io.Folder, name: Str, stores: [StoreName]) -> Bool {
     }
   }
 
+  if taken.is_open_for_writing(name) == true {
+    refuse(taken, name, unread_name(name), "it was still open when it was collected")
+    return false
+  }
+
   contents = taken.read(name) catch e {
     if e.reason is not :denied | :link | :is_folder | :not_file { fail e }
-    refuse(taken, name, filed_name(name, Random.bytes(16)), "it can't be read: {e.reason}")
+    refuse(taken, name, unread_name(name), "it can't be read: {e.reason}")
     return false
   }
 
@@ -102,6 +107,9 @@ fn filed_name(name: Str, contents: [u8]) -> Text {
   stem = name.cut_last('.').0.first_bytes(200)
   "{stem}-{codec.hex(sha256.sha256(contents)[..8])}.json"
 }
+
+// Returns a name of the same form for a file whose contents aren't known.
+fn unread_name(name: Str) -> Text { filed_name(name, Random.bytes(16)) }
 
 fn refuse(taken: io.Folder, name: Str, file: Str, reason: Str) {
   refused = io.Folder.open_or_create("refused")
