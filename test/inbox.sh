@@ -54,3 +54,11 @@ exec 3>&-
 grep -q '"price": 35' refused/late-*.json
 grep -q 'open' refused/late-*.txt
 "$PROGRAM" status | grep 'list at ¥45.00'
+
+# Half a file that has just changed isn't refused, whatever time its editor's machine gave it.
+for time in '1 hour ago' '1 hour'; do
+  printf '{"da' > inbox/half.json
+  touch -d "$time" inbox/half.json
+  "$PROGRAM" collect
+  test -e inbox/half.json
+done
