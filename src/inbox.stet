@@ -1,4 +1,5 @@
 // Looks at what editors have dropped in the inbox, and changes nothing.
+import file_details
 import io
 import ./change_files
 
@@ -53,7 +54,9 @@ fn inspect(inbox: io.Folder, name: Str, now: Moment) -> Readiness {
 }
 
 fn may_be_incomplete(inbox: io.Folder, name: Str) -> Bool {
-  stat = inbox.stat(name) else fail inbox.error(name, :missing)
-  age = Clock.now() - stat.modified.moment()
+  details = file_details.metadata_in(inbox, name) else fail inbox.error(name, :missing)
+
+  // Whoever writes the file can set its modification time, but not this one.
+  age = Clock.now() - details.changed.moment()
   -settling_time < age < settling_time
 }

@@ -17,7 +17,7 @@ mkdir inbox/folder.json
 # So is half a file that's still open, however long its writer pauses.
 exec 3> inbox/slow.json
 printf ' ' >&3
-touch -d '1 hour ago' inbox/slow.json
+sleep 11
 "$PROGRAM" collect 3>&-
 test "$(ls inbox | wc -l)" = 4
 test ! -e state/books/9787020002207.json
