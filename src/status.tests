@@ -84,6 +84,14 @@ test "files that weren't accepted are listed, each with its reason" with scenari
   })
 }
 
+test "a file that a stopped run had taken is listed" with scenarios {
+  with_outbox(() => {
+    write_file("state/taken/sale.json", "")
+    expect run_command("status").stdout.lines()[1..]
+      == ["", "BEING COLLECTED", "sale.json  its changes may not all be in the table yet"]
+  })
+}
+
 test "a damaged book is reported, and the others are still shown" with scenarios {
   with_outbox(() => {
     drop("change.json", [list(novel, "59.70"), list(trilogy, "93")])
