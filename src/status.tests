@@ -1,4 +1,5 @@
 import exec { Script }
+import sim
 import server/scenarios { run_command, wait, write_file }
 import ./helpers { drop, list, novel, price, stores_json, trilogy, withdraw }
 import ./main as outbox
@@ -89,6 +90,36 @@ test "a file that a stopped run had taken is listed" with scenarios {
     write_file("state/taken/sale.json", "")
     expect run_command("status").stdout.lines()[1..]
       == ["", "BEING COLLECTED", "sale.json  its changes may not all be in the table yet"]
+  })
+}
+
+// The file is named, or else all of its changes are in the table.
+fn accounts_for_new_books(status: Str) -> Bool {
+  status.contains("new.json") or status.contains("REFUSED\nnew-") or status.count("list at") == 4
+}
+
+test "whatever stops a collection, the status accounts for every change" with scenarios {
+  with_outbox(() => {
+    drop("new.json", [list(novel, "59.70"), list(trilogy, "93")])
+    _ = simulate(() => run_command("collect"))
+    expect accounts_for_new_books(run_command("status").stdout)
+  })
+}
+
+test "the status accounts for every change that's collected as it's printed" with scenarios {
+  with_outbox(() => {
+    expect run_command("collect").exit_code == 0
+    drop("new.json", [list(novel, "59.70"), list(trilogy, "93")])
+    operation = each(1..=40)
+    (status, collection) = sim.pause_at_file_operation(
+      operation,
+      1m,
+      () => run_command("status"),
+      _ => run_command("collect"),
+    )
+
+    if operation == 40 { expect collection is none }  // So no operation was left out.
+    expect status.exit_code == 0 and accounts_for_new_books(status.stdout)
   })
 }
 
