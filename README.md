@@ -40,7 +40,7 @@ ISBN           TITLE   STORE     CONFIRMED  IN FLIGHT  WAITING   REJECTED
 | `outbox collect` | Queues the changes in inbox/, and sends nothing |
 | `outbox send` | Collects, and tries everything that's pending once |
 | `outbox watch` | Keeps collecting and sending, and retries after 5 s, doubling up to 10 minutes |
-| `outbox status` | Prints the table, and the files that are waiting or were refused |
+| `outbox status` | Prints the table, and the files that are waiting, being collected or refused |
 
 The last three take `--store NAME`. The exit code is 1 if something was refused, was rejected or
 failed, and 2 for a wrong option or stores.json. After SIGTERM or Ctrl-C, a sender finishes its

@@ -16,6 +16,9 @@ const nothing = "-"
 // Prints the table, and then the files that haven't been accepted. It takes no locks, and changes
 // nothing. Returns false if a book had to be left out.
 pub fn print(only_store: Str?) -> Bool {
+  // These are read in the order that changes move, so that none is missed as it's collected.
+  (in_inbox, taken) = (inbox_rows(), taken_rows())
+
   var rows: List<List<Text>> = [heading], is_complete = true
   for isbn in folder.list_books() {
     book = folder.load_book(isbn) catch folder.Damaged(e) {
@@ -30,7 +33,8 @@ pub fn print(only_store: Str?) -> Bool {
   }
 
   var report = unicode.format_table(rows, [])
-  for (title, files) in [("IN THE INBOX", inbox_rows()), ("REFUSED", refused_rows())] {
+  lists = [("IN THE INBOX", in_inbox), ("BEING COLLECTED", taken), ("REFUSED", refused_rows())]
+  for (title, files) in lists {
     if not files.is_empty() { report += "\n{title}\n{unicode.format_table(files, [])}" }
   }
 
@@ -78,6 +82,12 @@ fn inbox_rows() -> List<List<Text>> {
       :waiting(reason) => reason
     },
   ])
+}
+
+// If the run that took one of these was stopped, it stays here until the next collection.
+fn taken_rows() -> List<List<Text>> {
+  names = io.list_names("state/taken") catch io.Error { reason: :missing, .. } { return [] }
+  names.map(name => [name, "its changes may not all be in the table yet"])
 }
 
 // Editors remove these as they deal with them, so any of it may be missing.
