@@ -1,6 +1,6 @@
 import exec { Script }
 import sim
-import server/scenarios { run_command, wait, write_file }
+import server/scenarios { main_host, run_command, wait, write_file }
 import ./helpers { drop, list, novel, price, stores_json, trilogy, withdraw }
 import ./main as outbox
 
@@ -123,11 +123,16 @@ test "the status accounts for every change that's collected as it's printed" wit
   })
 }
 
-test "a damaged book is reported, and the others are still shown" with scenarios {
+test "a damaged or unreadable book is reported, and the others are still shown" with scenarios {
   with_outbox(() => {
     drop("change.json", [list(novel, "59.70"), list(trilogy, "93")])
     expect run_command("collect").exit_code == 0
-    write_file("state/books/{novel}.json", "")
+    if each(false, true) {
+      main_host().edit_disk(disk => disk.denied.push("state/books/{novel}.json"))
+    } else {
+      write_file("state/books/{novel}.json", "")
+    }
+
     result = run_command("status")
     expect result.exit_code == 1
       and result.stderr.contains(novel)
