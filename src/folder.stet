@@ -2,6 +2,7 @@
 import io
 import json
 import system
+import tasks
 import ./books { Book }
 import ./change_files { Isbn }
 import ./stores { StoreName, Stores }
@@ -83,4 +84,12 @@ pub fn update_book<R: Owned, E>(isbn: Isbn, change: readonly fn(edit Book) -> R 
   })
 
   take outcome else panic("an update that succeeds has called its function")
+}
+
+// One bad file doesn't stop the other books.
+pub fn load_or_report(isbn: Isbn) -> Book? {
+  load_book(isbn) catch e {
+    if not tasks.is_canceled() { Log.line("{e}") }
+    return none
+  }
 }

@@ -27,7 +27,11 @@ pub fn Sender.new(stores: Stores, only_store: StoreName?, pace: Pace) -> Sender 
 pub fn send_once(stores: Stores, only_store: StoreName?) -> Bool {
   var sender = Sender.new(stores, only_store, :at_once), is_done = collect(stores)
   for isbn in folder.list_books() {
-    if load_or_report(isbn) is some(book) { sender.schedule(isbn, book) } else { is_done = false }
+    if folder.load_or_report(isbn) is some(book) {
+      sender.schedule(isbn, book)
+    } else {
+      is_done = false
+    }
   }
 
   sender.work_for(forever) and is_done
@@ -60,14 +64,6 @@ pub fn Sender.work_for(edit self, time: Duration) -> Bool {
   }
 
   all_confirmed
-}
-
-// One bad file doesn't stop the other books.
-pub fn load_or_report(isbn: Isbn) -> Book? {
-  folder.load_book(isbn) catch e {
-    if not tasks.is_canceled() { Log.line("{e}") }
-    return none
-  }
 }
 
 // Trouble with the inbox doesn't stop the deliveries.

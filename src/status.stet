@@ -1,6 +1,5 @@
 // The table of what each store has confirmed, what's pending and what was rejected.
 import io
-import system
 import unicode
 import ./books { Attempts, Book }
 import ./change_files { Isbn }
@@ -21,8 +20,7 @@ pub fn print(only_store: Str?) -> Bool {
 
   var rows: List<List<Text>> = [heading], is_complete = true
   for isbn in folder.list_books() {
-    book = folder.load_book(isbn) catch folder.Damaged(e) {
-      Log.line("{e}")
+    book = folder.load_or_report(isbn) else {
       is_complete = false
       continue
     }

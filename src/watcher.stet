@@ -59,7 +59,7 @@ fn Watcher.work_one_round(edit self) {
 
   for isbn in @changed_books() {
     @unfinished.swap_remove(isbn)
-    book = sender.load_or_report(isbn) else continue
+    book = folder.load_or_report(isbn) else continue
     if book.pairs.any((_, pair) => pair.is_pending()) { @unfinished[isbn] = book }
   }
 
