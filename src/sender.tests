@@ -311,6 +311,29 @@ test "a watcher takes over the delivery of a sender that was killed" with scenar
   })
 }
 
+test "wherever another run is suspended, a watcher delivers the other books" with scenarios {
+  set_time_limit(120s)
+  with_shops(() => {
+    drop("new.json", [list(novel, "59.70")])
+    expect run_command("collect").exit_code == 0
+    drop("other.json", [list(trilogy, "93").replace("}", `,"stores":["dangdang"]}`)])
+    operation = each(1..=240)
+    (_, has_delivered) = sim.pause_at_file_operation(
+      operation,
+      1m,
+      () => run_command("collect"),
+      _ => {
+        _ = start_command("watch --store jd")
+        wait(3s)
+        Shops.shown.has(("jd", novel))
+      },
+    )
+
+    expect has_delivered != false
+    if operation == 240 { expect has_delivered is none }  // So no operation was left out.
+  })
+}
+
 test "a watcher pauses while the list of stores is invalid, and then uses the new one"
     with scenarios {
   with_shops(() => {
