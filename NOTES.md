@@ -47,4 +47,5 @@
   it's back, and it doesn't get the books that were first listed meanwhile.
 - A watcher notices an edit of stores.json, and pauses while that's invalid. After a file is refused,
   it leaves the inbox for 10 seconds.
+- One run collects at a time. `collect` and `send` wait their turn, but a watcher goes on delivering.
 - One sender shares its time about equally among the stores that have something pending.

@@ -21,9 +21,10 @@ Plan is Json { is_saved = true }
 const plan_path: Path = "state/plan.json"
 const books_path: Path = "state/books"
 
-// Takes every file that's ready. Returns false if any was refused, or couldn't be moved.
-pub fn collect(stores: [StoreName]) -> Bool {
-  _lock = io.lock("state/intake.lock")
+// Takes every file that's ready. Returns false if any was refused, or couldn't be moved. If
+// another run is still collecting after `wait`, the inbox is left to that one.
+pub fn collect(stores: [StoreName], wait: Duration) -> Bool {
+  _lock = io.lock("state/intake.lock", wait) catch io.Error { reason: :busy, .. } { return true }
   if unfinished_plan() is some(plan) { carry_out(plan) }
 
   taken = io.Folder.open_to_edit("state/taken")

@@ -51,7 +51,7 @@ fn Command.only_store(self) -> StoreName? {
 fn run(command: Command, stores: Stores) -> Bool {
   if command is not :status(_) { folder.create() }
   match command {
-    :collect => intake.collect(stores.keys())
+    :collect => intake.collect(stores.keys(), wait: forever)
     :send(filter) => until_signal(() => sender.send_once(stores, filter.store))
     :watch(filter) => until_signal(() => {
       watcher.run(stores, filter.store)

@@ -25,7 +25,7 @@ pub fn Sender.new(stores: Stores, only_store: StoreName?, pace: Pace) -> Sender 
 // Collects, and then tries everything that's pending once. Returns false if anything was refused,
 // was rejected, got no answer or couldn't be tried.
 pub fn send_once(stores: Stores, only_store: StoreName?) -> Bool {
-  var sender = Sender.new(stores, only_store, :at_once), is_done = collect(stores)
+  var sender = Sender.new(stores, only_store, :at_once), is_done = collect(stores, wait: forever)
   for isbn in folder.list_books() {
     if folder.load_or_report(isbn) is some(book) {
       sender.schedule(isbn, book)
@@ -67,8 +67,8 @@ pub fn Sender.work_for(edit self, time: Duration) -> Bool {
 }
 
 // Trouble with the inbox doesn't stop the deliveries.
-pub fn collect(stores: Stores) -> Bool {
-  intake.collect(stores.keys()) catch e {
+pub fn collect(stores: Stores, wait: Duration) -> Bool {
+  intake.collect(stores.keys(), wait) catch e {
     if not tasks.is_canceled() { Log.line("can't collect: {e}") }
     false
   }

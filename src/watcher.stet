@@ -53,7 +53,8 @@ pub fn run(stores: Stores, only_store: StoreName?) {
 }
 
 fn Watcher.work_one_round(edit self) {
-  if Clock.monotonic() >= @next_collection and not sender.collect(@sender.stores) {
+  // Another run's collection may take minutes, and mustn't hold up these deliveries.
+  if Clock.monotonic() >= @next_collection and not sender.collect(@sender.stores, wait: 0s) {
     @next_collection = Clock.monotonic() + pause_after_trouble
   }
 
