@@ -8,6 +8,7 @@ import io
 import json { Json }
 import sha256
 import system
+import ./books
 import ./change_files { Invalid }
 import ./folder
 import ./inbox
@@ -126,6 +127,13 @@ fn check(plan: Plan) {
   // A file isn't accepted before its date.
   claim if succeeds and change_files.parse(plan.contents) returns file {
     any Clock.now() returned now { file.date <= now }
+  }
+
+  // Nor unless each of its books has been loaded, and none has refused its edits.
+  claim if succeeds and change_files.parse(plan.contents) returns file {
+    books.Book.with_edits never failed
+      and books.Book.with_edits.calls.size == file.edits.size
+      and every isbn, _ in file.edits { folder.load_book(isbn) returned _ }
   }
 
   changes = change_files.parse(plan.contents)

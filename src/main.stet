@@ -19,9 +19,10 @@ import ./watcher
 claim never uses commands.run except [sender.deliver_next]
 claim never uses programs except [commands.run]
 
-// Nor is there another way to record one as confirmed.
+// Nor is there another way to record one as confirmed or rejected.
 claim never uses books.Book.finish except [sender.deliver_next]
 claim never uses pairs.Pair.confirm except [books.Book.finish]
+claim never uses pairs.Pair.reject except [books.Book.finish]
 
 // Sends changes to listings to online bookstores. Run it in the folder that has stores.json.
 data Outbox { command: Command }
