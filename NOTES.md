@@ -5,9 +5,20 @@
   might have been accepted. But to fall back on it would send an older price after a newer one, so
   two of the spec's rules conflict here. The rule about prices wins: the store keeps what it had,
   and the table shows the rejection until a later change is confirmed.
+- **Should a withdrawal be sent even if the book has been listed again since?** Today the two are
+  combined into the listing. If the store rejects that, the old record stays on sale, where one by
+  one it would be off sale. Sending both would mend that, but take the book off sale for a moment.
 - **What makes a price older?** The spec doesn't say, and a file's own times don't survive every
   way of copying it. So each file of changes states its date, and one that's dated before a book's
-  latest change is refused.
+  latest change is refused. That's so even if the two name different stores. Dates could be compared
+  for each store instead, and then a late withdrawal from just one wouldn't be refused.
+- **Should two files for one book be allowed the same date?** Today the one that's found last wins.
+  So if a price is corrected under the same date, a copy of the first file under a new name brings
+  the old price back. Under its old name it does nothing, even if the editor meant to go back.
+  Refusing a tie would stop both, but editors would have to give each file a time of its own.
+- **May a command leave a process running?** Today that counts as no answer, since the process may be
+  the delivery. So a command that always starts a helper, as ssh can, is repeated without end.
+- **Should a new store get the books that are already listed?** Today editors have to list them again.
 
 ## Rules that must always hold
 1. Once a store has confirmed everything, it shows the listing that it would show had every change
@@ -33,6 +44,9 @@
 - A store that a change names twice gets it once.
 - An invalid file is only refused once it has been unchanged for 10 seconds, since it may be
   incomplete.
+- If a disk error keeps a file from being accepted or refused, it's listed as being collected, and
+  later files wait behind it. What's already queued is still sent.
+- A file that's open or incomplete holds up no other, so it's out of date if a later one overtakes it.
 - Hidden files in the inbox are ignored. Links, folders, unreadable files and names that don't end
   in .json stay there, and are shown below the table.
 - An ISBN has 13 digits and a correct check digit. A price has at most two places, and may be 0.

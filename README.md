@@ -89,7 +89,8 @@ what it confirms, and acts only while its command runs, and that a pair has one 
 
 - When nothing is pending or rejected, the store shows what it would had every change been sent one
   by one, and that's what is recorded as confirmed.
-- Prices are sent in the order that they were queued. An older one never follows a newer one.
+- Prices are sent in the order that they were queued, and a book's changes are queued in the order
+  of their dates. So a price never follows one with a later date.
 - A listing and its withdrawal never cancel out once the listing has been attempted, and they do if
   nothing has ever been attempted there. When nothing is pending, a withdrawn book is off sale,
   unless the store rejected the withdrawal.
@@ -101,10 +102,10 @@ The other proofs are each about one step, and not about a whole run:
 | Step | Proved | Only tested |
 |-|-|-|
 | Queuing a file's changes to a book | Each store gets exactly the changes that are for it (src/routing.stet), once and in order. They're refused if they're out of date or impossible, and for no other reason | Reading the file, the order in which files are taken, and giving each book its own changes |
-| Taking a file | It's checked, and its date has come, before it's queued. Its plan is saved before any book changes, and is only removed after the books have been synced | That this takes it whole and once through any crash, or keeps it with a reason |
+| Taking a file | Before it's queued, its date has come, it isn't known to be open, and none of its books has refused its changes. Its plan is saved before any book changes, and is only removed after the books have been synced | That this takes it whole and once through any crash, or keeps it with a reason |
 | Saving a book | What's written reads back as the same book | That it goes to that book's file, and lasts |
 | Starting a command | The pair's lock is taken first, and the command gets a copy of it. The book is saved first, with that delivery in flight. A store that accepts `records` never gets a price by itself, unless that was already in flight | That each pair has a lock of its own, which lasts until all the command's processes have ended. The line that the command gets |
-| Recording its ending | A delivery is only confirmed if its command exited with 0. No other store's queue changes | Time limits, and processes that are left running |
+| Recording its ending | A delivery is only confirmed if its command exited with 0. No other store's queue changes | That only exit code 65 rejects it. Time limits, and processes that are left running |
 | Retrying | A pending pair is only held back after it got no answer, and for under 10 minutes | The exact delays, and that senders get round to every pair |
 | A row of the table | CONFIRMED is the confirmed price or `-`, and a confirmed price has that listing's title. The last three columns are `-` only if there's nothing to show | Their wording, which rows are printed, and the lists of files |
 
@@ -116,7 +117,7 @@ the operating system.
 - src/model.tests runs the whole program on generated files, answers and changes to stores.json. It
   compares what the stores get, and the table, with a plain model that combines nothing.
 - Simulations add kills, power cuts, a kill and then a power cut, failing disks, a file that's
-  replaced as it's taken, and several senders at once.
+  replaced or comes due as it's taken, a run that's suspended, and several senders at once.
 - The scripts in test/ use real processes. They kill senders during deliveries, to see that a pair
   stays locked, and send a large catalog.
 
