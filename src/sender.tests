@@ -19,6 +19,7 @@ shared type FakeShops {
   revisions: Map<(Text, Text), Int> = Map(),
   delay: Duration = 0s,
   exit_code: u8 = 0,
+  rejected_action: Text? = none,
 }
 
 data Heard is json.Json {
@@ -49,7 +50,7 @@ FakeShops is Shops {
     expect heard.revision >= (@revisions.get(pair) else 0)
     expect heard.action != "price" or (heard.store == "dangdang" and @shown.has(pair))
     @revisions[pair] = heard.revision
-    if @exit_code == 65 { return 65 }
+    if @exit_code == 65 or @rejected_action == heard.action { return 65 }
     if heard.price is some(amount) {
       @shown[pair] = amount.text()
     } else {
@@ -130,6 +131,15 @@ test "what's waiting behind a rejected change is sent in the same run" with scen
     Shops.exit_code = 65
     expect send([price(novel, "49")])
       == (1, ["dangdang list 49.00", "dangdang list 59.70", "jd list 49.00", "jd list 59.70"])
+  })
+}
+
+test "a withdrawn book is off sale, even if the store rejects its next listing" with scenarios {
+  with_shops(() => {
+    expect send([list(novel, "59.70")]).0 == 0
+    Shops.rejected_action = "list"
+    expect send([withdraw(novel), list(novel, "79")]).0 == 1
+    expect Shops.shown.is_empty()
   })
 }
 

@@ -39,3 +39,5 @@ list() {
 }
 
 price() { echo "{\"action\": \"price\", \"isbn\": \"$1\", \"price\": $2}"; }
+
+withdraw() { echo "{\"action\": \"withdraw\", \"isbn\": \"$1\"}"; }
