@@ -33,6 +33,11 @@ pub type History {
   last_rejected: Change? = none,
   // The last attempt, if the store hasn't answered it.
   unanswered: Delivery? = none,
+  // These are revisions, or 0 for none: of the editors' last withdrawal, of the last one that the
+  // store rejected, and of the last whole record that it took.
+  last_withdrawal: Size = 0,
+  rejected_withdrawal: Size = 0,
+  last_record: Size = 0,
 }
   // Combining changes gives the same final listing as sending them one by one.
   claim if not @pair.is_pending() and @pair.rejected is none {
@@ -54,6 +59,11 @@ pub type History {
   // store has rejected its withdrawal.
   claim if @one_by_one is none and @shown is not none and not @pair.is_pending() {
     @pair.rejected?.change is some(:withdraw)
+  }
+
+  // Nor is a record from before a withdrawal, whatever was listed or rejected since.
+  claim if @shown is not none and @last_record <= @last_withdrawal and not @pair.is_pending() {
+    @rejected_withdrawal == @last_withdrawal
   }
 
   // If nothing has ever been attempted, a listing and its withdrawal do cancel out.
@@ -111,6 +121,7 @@ pub fn History.play(edit self, event: Event) {
     :edit_listing(change) => if @pair.add(change) {
       @edits.push(change)
       @one_by_one = carried_out(change, @one_by_one)
+      if change is :withdraw { @last_withdrawal = @edits.size }
     }
     :attempt(accepts, is_carried_out) => if @pair.start(accepts) is some(delivery) {
       @sent.push(delivery)
@@ -119,6 +130,7 @@ pub fn History.play(edit self, event: Event) {
       if is_carried_out {
         @shown = carried_out(delivery.change, @shown)
         @has_arrived = true
+        if delivery.change is :list(_) { @last_record = delivery.revision }
       }
     }
     // A store only confirms what it has carried out. But it may reject a repeat of that.
@@ -127,7 +139,8 @@ pub fn History.play(edit self, event: Event) {
       (@last_confirmed, @last_rejected, @unanswered) = (@shown, none, none)
       @has_arrived = false
     }
-    :rejection(reason) => if @pair.in_flight is not none {
+    :rejection(reason) => if @unanswered is some(delivery) {
+      if delivery.change is :withdraw { @rejected_withdrawal = delivery.revision }
       @pair.reject(reason)
       @last_rejected = @unanswered.take()?.change
       @has_arrived = false

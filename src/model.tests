@@ -27,7 +27,10 @@ type Shops = List<Shop> where it.size <= 3
 data Wish { action: Action, is_novel: Bool, shops: Shops }
 
 type Wishes = List<Wish> where 1 <= it.size <= 2
-type Step = drop(Wishes) | send(Shop, Answer) | remove_or_restore(Shop)
+
+data Answers { to_withdrawals: Answer = :confirm, to_others: Answer = :confirm }
+
+type Step = drop(Wishes) | send(Shop, Answers) | remove_or_restore(Shop)
 type Steps = List<Step> where it.size <= 16
 
 data Record { title: Text, author: Text, price: Text }
@@ -49,10 +52,11 @@ port Stores {
 
 // It checks each line against those before it, and knows nothing of the editors' files.
 shared type FakeStores {
-  answer: Answer = :confirm,
+  answers: Answers = Answers {},
   shown: Map<Place, Record?> = Map(),
   confirmed: Map<Place, Record?> = Map(),
   has_rejected: Map<Place, Bool> = Map(),
+  rejected_withdrawals: Set<(Place, Int)> = Set(),
   unanswered: Map<Place, Text> = Map(),
   revisions: Map<Place, Int> = Map(),
   newest_price: Map<Place, F64> = Map(),
@@ -92,15 +96,17 @@ FakeStores is Stores {
       else => panic("the action is unknown")
     }
 
-    if @answer is :confirm | :lose_reply { @shown[place] = record }
-    if @answer is :confirm { @confirmed[place] = record }
-    if @answer is :confirm | :reject {
-      @has_rejected[place] = @answer is :reject
+    answer = if record is none { @answers.to_withdrawals } else { @answers.to_others }
+    if answer is :confirm | :lose_reply { @shown[place] = record }
+    if answer is :confirm { @confirmed[place] = record }
+    if answer is :reject and record is none { @rejected_withdrawals.add((place, line.revision)) }
+    if answer is :confirm | :reject {
+      @has_rejected[place] = answer is :reject
     } else {
       @unanswered[place] = text
     }
 
-    @answer.exit_code
+    answer.exit_code
   }
 }
 
@@ -113,8 +119,17 @@ fn store_command() -> u8 {
   Stores.receive(input.utf8_lossy())
 }
 
-// `wanted` has none for a book that has been withdrawn, and no entry if it was never listed.
-type Model { wanted: Map<Place, Record?> = Map(), in_use: List<Shop> = Shop.all, changes: Int = 0 }
+// `number` counts all the changes, and `revision` just those for one book and store.
+data Withdrawal { number: Int, revision: Int }
+
+type Model {
+  // It has none for a book that has been withdrawn, and no entry if it was never listed.
+  wanted: Map<Place, Record?> = Map(),
+  revisions: Map<Place, Int> = Map(),
+  last_withdrawal: Map<Place, Withdrawal> = Map(),
+  in_use: List<Shop> = Shop.all,
+  changes: Int = 0,
+}
 
 fn Wish.isbn(self) -> Text {
   if @is_novel { novel } else { trilogy }
@@ -122,6 +137,10 @@ fn Wish.isbn(self) -> Text {
 
 fn record_numbered(number: Int) -> Record {
   Record { title: "书{number}", author: "作者{number}", price: "{number}.00" }
+}
+
+fn Record.number(self) -> Int {
+  @title.trim_prefix("书").to_int() else panic("it's numbered")
 }
 
 fn Wish.entry(self, number: Int) -> Text {
@@ -154,6 +173,11 @@ fn Model.make(edit self, wish: Wish, number: Int) -> Bool {
     if not is_possible { continue }
 
     count += 1
+    @revisions.increment(place)
+    if wish.action is :withdraw {
+      @last_withdrawal[place] = Withdrawal { number, revision: @revisions[place] }
+    }
+
     @wanted[place] = match wish.action {
       :list => record_numbered(number)
       :price => record_at(@wanted, place).map(record => Record { ..record, price: "{number}.00" })
@@ -187,10 +211,10 @@ fn Model.play(edit self, step: Step) {
       drop("change.json", entries)
       expect run_command("collect").exit_code == if is_valid { 0 } else { 1 }
       expect files_in("inbox") == []
-      if is_valid { @wanted = changed.wanted }
+      if is_valid { self = Model { ..changed, changes: @changes } }
     }
-    :send(shop, answer) => {
-      Stores.answer = answer
+    :send(shop, answers) => {
+      Stores.answers = answers
       exit_code = run_command("send --store {shop.name}").exit_code
       expect (exit_code == 2) == not @in_use.has(shop)
     }
@@ -236,13 +260,20 @@ fn check_steps(steps: [Step]) {
     // Every store comes back, and confirms whatever is left.
     model.in_use = Shop.all
     model.write_stores()
-    Stores.answer = :confirm
+    Stores.answers = Answers {}
     expect run_command("send").exit_code == 0
     expect model.checked_table().all(row => row[4] == "-" and row[5] == "-")
 
     // Rule 1: unless a store has rejected its last delivery, it shows what the editors asked for.
     for place, record in model.wanted {
       expect Stores.has_rejected.get(place) == true or record_at(Stores.shown, place) == record
+    }
+
+    // Rule 8: it only shows a record from before a withdrawal if it rejected that withdrawal.
+    for place, withdrawal in model.last_withdrawal {
+      if record_at(Stores.shown, place) is some(record) and record.number() < withdrawal.number {
+        expect Stores.rejected_withdrawals.has((place, withdrawal.revision))
+      }
     }
   })
 }
@@ -256,6 +287,26 @@ test "the outbox agrees with the model from an empty folder" (steps: Steps) with
 test "the outbox agrees with the model once books are on sale" (steps: Steps) with scenarios {
   set_time_limit(120s)
   listings = [true, false].map(is_novel => Wish { action: :list, is_novel, shops: [] })
-  start: List<Step> = [:drop(listings), :send(:dangdang, :confirm), :send(:jd, :confirm)]
+  start: List<Step> = [:drop(listings), :send(:dangdang, Answers {}), :send(:jd, Answers {})]
   check_steps(start + steps)
+}
+
+type Actions = List<Action> where it.size <= 4
+type Rounds = List<(Actions, Answers)> where it.size <= 4
+
+// Those steps are spread over six pairs, so they seldom leave several changes waiting at one.
+test "the outbox agrees with the model as one pair's changes pile up" (rounds: Rounds, shop: Shop)
+    with scenarios {
+  set_time_limit(120s)
+  first: Rounds = [([:list], Answers {})]
+  var steps = List<Step>()
+  for (actions, answers) in first + rounds {
+    for action in actions {
+      steps.push(:drop([Wish { action, is_novel: true, shops: [shop] }]))
+    }
+
+    steps.push(:send(shop, answers))
+  }
+
+  check_steps(steps)
 }
