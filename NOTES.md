@@ -5,9 +5,6 @@
   might have been accepted. But to fall back on it would send an older price after a newer one, so
   two of the spec's rules conflict here. The rule about prices wins: the store keeps what it had,
   and the table shows the rejection until a later change is confirmed.
-- **Should a withdrawal be sent even if the book has been listed again since?** Today the two are
-  combined into the listing. If the store rejects that, the old record stays on sale, where one by
-  one it would be off sale. Sending both would mend that, but take the book off sale for a moment.
 - **What makes a price older?** The spec doesn't say, and a file's own times don't survive every
   way of copying it. So each file of changes states its date, and one that's dated before a book's
   latest change is refused. That's so even if the two name different stores. Dates could be compared
@@ -30,6 +27,8 @@
 5. Two deliveries for the same book and store never run at once, even if a sender is killed.
 6. A file that an editor drops is taken whole and once, or refused with a reason, whatever crashes.
 7. The table never calls something confirmed that the store didn't confirm.
+8. Once nothing is pending, a store never shows a record from before a withdrawal, unless it rejected
+   that withdrawal. That's so whatever else it rejected.
 
 ## Other rules
 - Files with the same date are taken in the order that they're found, and by name if they're found
@@ -52,6 +51,12 @@
 - An ISBN has 13 digits and a correct check digit. A price has at most two places, and may be 0.
 - After a rejection, the next price goes as a whole record even to a store that accepts fields, since
   the store may lack the listing. A rejected listing counts as attempted, so its withdrawal is sent.
+- At most one withdrawal and one listing wait. A further withdrawal cancels that listing, and leaves
+  one withdrawal, with the revision of the last that it stands for.
+- A withdrawal is dropped if no listing has been attempted since the store last confirmed one, or at
+  all. That includes one that's waiting behind a withdrawal that the store then confirms.
+- REJECTED shows only the last rejection, until the store confirms a later change. So if a store
+  rejects both a withdrawal and the listing after it, the withdrawal's reason is only in the log.
 - A delivery that gets no answer is never given up on, and even a withdrawal waits behind it. To
   drop it, have the store's command exit with 65 for it.
 - A command that exits with 0 but leaves a process running for over a second has given no answer.

@@ -59,6 +59,8 @@ closed, but the outbox can only see that for a local file of its own user's, unl
   one of its books already has a change with a later date.
 - `list` lists a book, or replaces its record. `price` changes its price, in yuan. `withdraw` removes it.
 - Without `stores`, a listing goes to every store, and other changes go to those that have the book.
+- If a book is listed again while its withdrawal is waiting, the store gets both, and WAITING shows
+  `withdraw, then list at ¥79.00`. The listing follows once the store confirms or rejects the withdrawal.
 
 ## Delivery commands
 
@@ -92,8 +94,10 @@ what it confirms, and acts only while its command runs, and that a pair has one 
 - Prices are sent in the order that they were queued, and a book's changes are queued in the order
   of their dates. So a price never follows one with a later date.
 - A listing and its withdrawal never cancel out once the listing has been attempted, and they do if
-  nothing has ever been attempted there. When nothing is pending, a withdrawn book is off sale,
-  unless the store rejected the withdrawal.
+  nothing has ever been attempted there. A withdrawal is only sent if a listing has been attempted
+  since the store last confirmed one.
+- When nothing is pending, the store shows no record from before the book's last withdrawal, unless
+  it rejected that withdrawal. That's so even if the book was listed again, and that was rejected.
 - Until the store answers an attempt, nothing else is sent, and the attempt isn't altered.
 - What's recorded as confirmed or rejected is just what that store has said.
 

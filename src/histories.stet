@@ -1,4 +1,4 @@
-// The spec's three rules, and rules 4 and 7 of NOTES.md, proved for every history of one book at
+// The spec's three rules, and rules 4, 7 and 8 of NOTES.md, proved for every history of one book at
 // one store. book_histories.stet carries them over to a whole Book.
 //
 // A History plays any events against a real Pair and a model of a store. Its claims hold after each
@@ -27,6 +27,8 @@ pub type History {
   pub readonly has_arrived: Bool = false,
   // Whether a listing has been attempted, and no withdrawal since.
   needs_withdrawal: Bool = false,
+  // Whether a listing has been attempted since the store last confirmed a withdrawal.
+  may_be_listed: Bool = false,
   // What the store showed when it last confirmed a delivery.
   last_confirmed: Listing? = none,
   // The change that the store last answered, if it rejected it.
@@ -69,6 +71,12 @@ pub type History {
   // If nothing has ever been attempted, a listing and its withdrawal do cancel out.
   claim if @sent.is_empty() and @one_by_one is none { not @pair.is_pending() }
 
+  // No withdrawal is kept unless a listing has been attempted since the last that was confirmed.
+  claim if is_withdrawal_waiting(@pair) or @unanswered?.change is some(:withdraw) { @may_be_listed }
+
+  // A withdrawal that waits before a listing has the revision of the editors' last one.
+  claim if @pair.withdraw_first is some(revision) { revision == @last_withdrawal }
+
   // What's recorded as confirmed or rejected is just what the store has said.
   claim @pair.confirmed == @last_confirmed and @pair.rejected?.change == @last_rejected
 
@@ -83,6 +91,20 @@ pub type History {
   claim if @pair.waiting is some(change) {
     @edits.size > 0 and price_in(change) == price_in(@edits[@edits.size - 1])
   }
+  claim @last_withdrawal <= @edits.size
+  claim if @last_withdrawal > 0 { @edits[@last_withdrawal - 1] is :withdraw }
+  claim if @pair.waiting is some(:withdraw) { @last_withdrawal == @edits.size }
+  claim if is_withdrawal_waiting(@pair) {
+    @last_withdrawal > 0 and every delivery in @sent { delivery.revision < @last_withdrawal }
+  } else if @unanswered is some(Delivery { revision, change: :withdraw }) {
+    revision == @last_withdrawal
+  } else {
+    (if @unanswered is some(delivery) { delivery.revision > @last_withdrawal })
+      and (@shown is none
+        or @last_record > @last_withdrawal
+        or @rejected_withdrawal == @last_withdrawal)
+  }
+  claim @may_be_listed == @pair.was_attempted()
   claim if @pair.in_flight is some(delivery) { @sent.last() == delivery } else { not @has_arrived }
   claim if @has_arrived and @pair.in_flight is some(delivery) {
     @shown == carried_out(delivery.change, @pair.confirmed)
@@ -97,6 +119,10 @@ pub type History {
   claim if @pair.in_flight is none and not @needs_withdrawal and @pair.was_attempted() {
     @pair.rejected?.change is some(:withdraw)
   }
+
+fn is_withdrawal_waiting(pair: Pair) -> Bool {
+  pair.withdraw_first is not none or pair.waiting is some(:withdraw)
+}
 
 fn price_in(change: Change) -> listings.Price? {
   match change {
@@ -127,6 +153,7 @@ pub fn History.play(edit self, event: Event) {
       @sent.push(delivery)
       @unanswered = delivery
       @needs_withdrawal = delivery.change is not :withdraw
+      if delivery.change is :list(_) { @may_be_listed = true }
       if is_carried_out {
         @shown = carried_out(delivery.change, @shown)
         @has_arrived = true
@@ -135,6 +162,7 @@ pub fn History.play(edit self, event: Event) {
     }
     // A store only confirms what it has carried out. But it may reject a repeat of that.
     :confirmation => if @has_arrived {
+      if @unanswered?.change is some(:withdraw) { @may_be_listed = false }
       @pair.confirm()
       (@last_confirmed, @last_rejected, @unanswered) = (@shown, none, none)
       @has_arrived = false
@@ -148,10 +176,10 @@ pub fn History.play(edit self, event: Event) {
   }
 }
 
-test "after any history, two more deliveries are enough" (events: List<Event>, accepts: Accepts) {
+test "after any history, three more deliveries are enough" (events: List<Event>, accepts: Accepts) {
   var history = History.new()
   for event in events { history.play(event) }
-  for _ in 0..2 {
+  for _ in 0..3 {
     history.play(:attempt(accepts, true))
     history.play(:confirmation)
   }

@@ -60,6 +60,7 @@ shared type FakeStores {
   unanswered: Map<Place, Text> = Map(),
   revisions: Map<Place, Int> = Map(),
   newest_price: Map<Place, F64> = Map(),
+  attempted: Set<Place> = Set(),
 }
 
 FakeStores is Stores {
@@ -83,8 +84,10 @@ FakeStores is Stores {
       @newest_price[place] = number
     }
 
-    // Rule 3: a listing that was never attempted isn't withdrawn.
-    expect @newest_price.has(place)
+    // Rule 3: a withdrawal is only sent if a listing has been attempted since the last that was
+    // confirmed.
+    if line.action == "list" { @attempted.add(place) }
+    expect @attempted.has(place)
 
     record: Record? = match line.action {
       "list" => Record { title: line.title else "-", author: line.author else "-", price }
@@ -99,6 +102,7 @@ FakeStores is Stores {
     answer = if record is none { @answers.to_withdrawals } else { @answers.to_others }
     if answer is :confirm | :lose_reply { @shown[place] = record }
     if answer is :confirm { @confirmed[place] = record }
+    if answer is :confirm and record is none { @attempted.swap_remove(place) }
     if answer is :reject and record is none { @rejected_withdrawals.add((place, line.revision)) }
     if answer is :confirm | :reject {
       @has_rejected[place] = answer is :reject

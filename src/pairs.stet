@@ -21,6 +21,9 @@ pub type Pair {
   pub readonly in_flight: Delivery? = none,
   // All the changes since then, combined.
   pub readonly waiting: Change? = none,
+  // The revision of a withdrawal that goes before the waiting listing. The store may reject that
+  // listing, and would then be left selling the withdrawn record.
+  pub readonly withdraw_first: Size? = none,
   // It's kept until the store confirms a later delivery.
   pub readonly rejected: Rejection? = none,
 }
@@ -29,6 +32,7 @@ pub type Pair {
     after(@waiting, after(@in_flight?.change, @confirmed)) == @wanted
   }
   claim if @waiting is some(change) { leads_to(change, @wanted) }
+  claim if @withdraw_first is not none { @waiting is some(:list(_)) }
   // A price is only sent by itself to a store that's known to have the listing.
   claim if @in_flight?.change is some(:price(_)) { @confirmed is not none and @rejected is none }
 
@@ -65,6 +69,12 @@ pub fn Pair.add(edit self, change: Change) -> Bool {
     :withdraw => @wanted = none
   }
 
+  if change is :withdraw {
+    @withdraw_first = none
+  } else if @waiting is some(:withdraw) {
+    @withdraw_first = @revision
+  }
+
   @revision += 1
   @waiting = if cancels_out { none } else { listings.combine(@waiting, change) }
   true
@@ -84,6 +94,11 @@ pub fn Pair.start(edit self, accepts: Accepts) -> Delivery? {
   claim @confirmed == old @confirmed
 
   if @in_flight is not none { return @in_flight }
+  if @withdraw_first.take() is some(revision) {
+    @in_flight = Delivery { revision, change: :withdraw }
+    return @in_flight
+  }
+
   var change = try @waiting
 
   // After a rejection, the store may not have the listing that a price would apply to.
@@ -108,6 +123,7 @@ pub fn Pair.confirm(edit self) {
       @confirmed = none
 
       // Any listing that came between the two withdrawals was never attempted.
+      @withdraw_first = none
       if @waiting is some(:withdraw) { @waiting = none }
     }
   }
@@ -118,7 +134,8 @@ pub fn Pair.confirm(edit self) {
 // Records that the store won't carry out the delivery that's in flight, so it isn't sent again.
 pub fn Pair.reject(edit self, reason: Str) {
   require @in_flight is not none
-  claim @confirmed == old @confirmed and @waiting == old @waiting
+  claim @confirmed == old @confirmed
+  claim @waiting == old @waiting and @withdraw_first == old @withdraw_first
 
   delivery = @in_flight.take() else panic("a delivery is in flight")
   @rejected = Rejection { change: delivery.change, reason }

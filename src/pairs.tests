@@ -66,6 +66,46 @@ test "a listing between two withdrawals is dropped once the first is confirmed" 
   expect pair.drain(:fields) == [:withdraw]
 }
 
+test "a withdrawal goes before a new listing, which takes in later prices and listings" {
+  var pair = listed()
+  pair.add_all([:withdraw, :list(novel(69.00)), :list(novel(75.00)), :price(79.00)])
+  accepts: Accepts = each(:fields, :records)
+  expect pair.start(accepts) == Delivery { revision: 2, change: :withdraw }
+  expect pair.start(accepts) == Delivery { revision: 2, change: :withdraw }
+  if each(false, true) { pair.confirm() } else { pair.reject("orders are open") }
+  expect pair.start(accepts) == Delivery { revision: 5, change: :list(novel(79.00)) }
+}
+
+test "a further withdrawal cancels that listing, and the one that's left has its revision" {
+  var pair = listed()
+  pair.add_all([:withdraw, :list(novel(69.00)), :withdraw])
+  rest: List<Change> = each([], [:list(novel(79.00))])
+  pair.add_all(rest)
+  expect pair.start(:fields) == Delivery { revision: 4, change: :withdraw }
+  pair.reject("orders are open")
+  expect pair.drain(:fields) == rest
+}
+
+test "a book that was never attempted isn't withdrawn before its next listing" {
+  var pair = Pair.new()
+  pair.add_all([:list(novel(93.00)), :withdraw, :list(novel(88.00))])
+  expect pair.drain(:fields) == [:list(novel(88.00))]
+}
+
+test "a second withdrawal before a listing is only sent if the first was rejected" {
+  var pair = listed()
+  pair.add_all([:withdraw])
+  _ = pair.start(:fields)
+  pair.add_all([:list(novel(69.00)), :withdraw, :list(novel(79.00))])
+
+  var refused = copy pair
+  refused.reject("orders are open")
+  expect refused.drain(:fields) == [:withdraw, :list(novel(79.00))]
+
+  pair.confirm()
+  expect pair.drain(:fields) == [:list(novel(79.00))]
+}
+
 test "after a rejected listing, a price goes as a whole record, and a withdrawal is sent" {
   var pair = Pair.new()
   pair.add_all([:list(novel(0.01))])
@@ -93,4 +133,14 @@ test "a saved pair that would send the wrong price isn't read" {
   saved = json.encode(pair)
   expect json.try_decode<Pair>(saved) == pair
   expect json.try_decode<Pair>(saved.replace(`{"price":49.00}`, `{"price":48.00}`)) is none
+}
+
+test "a pair that was saved when a listing replaced its withdrawal still opens, as it was" {
+  saved = """
+    \{"revision":3,"wanted":\{"title":"红楼梦","author":"曹雪芹","price":79.00},
+     "confirmed":\{"title":"红楼梦","author":"曹雪芹","price":59.70},
+     "waiting":\{"list":\{"title":"红楼梦","author":"曹雪芹","price":79.00}}}
+    """
+  var pair = json.decode<Pair>(saved)
+  expect pair.drain(:fields) == [:list(novel(79.00))]
 }

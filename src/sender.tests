@@ -170,10 +170,13 @@ test "a store that's removed while a book is listed again gets the new record wh
   with_shops(() => {
     expect send([list(novel, "59.70")]).0 == 0
     write_file("stores.json", `{"dangdang": {"accepts": "fields", "command": ["dangdang"]}}`)
-    expect send([each(price(novel, "49"), withdraw(novel))]).0 == 0
+    is_withdrawn = each(false, true)
+    expect send([if is_withdrawn { withdraw(novel) } else { price(novel, "49") }]).0 == 0
     expect send([list(novel, "80")]) == (0, ["dangdang list 80.00"])
     write_file("stores.json", stores_json)
-    expect send([]) == (0, ["jd list 80.00"])
+    expect send([]).0 == 0
+    expect Shops.received
+      == if is_withdrawn { ["jd withdraw -", "jd list 80.00"] } else { ["jd list 80.00"] }
   })
 }
 

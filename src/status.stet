@@ -55,13 +55,14 @@ fn row(isbn: Isbn, book: Book, store: Str) -> List<Text> {
   claim (result[6] == "-") == (book.pairs[store].rejected is none)
 
   pair = book.pairs[store]
+  first = if pair.withdraw_first is none { "" } else { "withdraw, then " }
   [
     isbn,
     (pair.confirmed else pair.wanted)?.title else nothing,
     store,
     pair.confirmed.map(listing => "¥{listing.price}") else nothing,
     pair.in_flight.map(sent => "{sent.change}{progress(book.attempts.get(store))}") else nothing,
-    pair.waiting.map(change => "{change}") else nothing,
+    pair.waiting.map(change => "{first}{change}") else nothing,
     pair.rejected.map(rejection => "{rejection.change}: {rejection.reason}") else nothing,
   ]
 }
