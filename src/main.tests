@@ -56,6 +56,23 @@ test "a file that's dropped twice doesn't undo a later one of the same date" wit
   })
 }
 
+test "a copy of an accepted file does nothing, even if it's out of date" with scenarios {
+  with_outbox(() => {
+    drop("1-new.json", [list(novel, "59.70"), list(trilogy, "93")], age: 1h)
+    drop("2-sale.json", [price(novel, "4.9")])
+    new = read_file("inbox/1-new.json") else panic("it was dropped")
+    sale = read_file("inbox/2-sale.json") else panic("it was dropped")
+    write_file("inbox/3-fix.json", sale.replace("4.9}", "49}"))
+    for (name, contents) in [("4-sale-copy.json", sale), ("new-copy.json", new)] {
+      write_file("inbox/{name}", contents)
+      result = run_command("collect")
+      expect saved_book(novel).pairs["jd"].wanted?.price == 49.00
+      expect result.exit_code == 0 and result.stderr.contains("already accepted")
+      expect files_in("inbox") == [] and files_in("accepted").size == 3
+    }
+  })
+}
+
 test "a file that's dated in the future waits for its time, and holds nothing up" with scenarios {
   with_outbox(() => {
     drop("sale.json", [price(novel, "29")], age: -1h)
