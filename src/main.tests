@@ -276,3 +276,79 @@ test "three runs at once take each file once" with scenarios {
     expect_both_taken_once()
   })
 }
+
+// Each of these files changes both books. The higher `day` is, the later its date.
+table Draft | day: Int | amount: Text {
+  listing   | 1        | "59.70"
+  sale      | 2        | "4.90"
+  fix       | 2        | "49.00"
+  rise      | 3        | "79.00"
+}
+
+fn Draft.drop_as(self, name: Str) {
+  changes = [novel, trilogy].map(isbn => {
+    if self is :listing { list(isbn, @amount) } else { price(isbn, @amount) }
+  })
+
+  date = "2001-01-0{@day}T00:00:00Z"
+  write_file("inbox/{name}", "\{\"date\":\"{date}\",\"changes\":[{changes.join(",")}]}")
+}
+
+fn expect_queued_once(drafts: [Draft]) {
+  expect files_in("inbox") == [] and files_in("state/taken") == []
+  expect files_in("accepted").size == drafts.size
+  for isbn in [novel, trilogy] {
+    pair = saved_book(isbn).pairs.get("jd")
+    expect (pair?.revision else 0) == drafts.size
+    expect pair?.wanted.map(listing => "{listing.price}") == drafts.last()?.amount
+  }
+}
+
+type Batch = List<Draft> where it.size <= 4
+type Batches = List<Batch> where it.size <= 5
+
+test "however often files come, and under whatever names, each is queued once" (batches: Batches)
+    with scenarios {
+  set_time_limit(120s)
+  with_outbox(() => {
+    names = ["a.json", "b (2).json", "c-0123456789abcdef.json", "d.副本.JSON"]
+    var queued = List<Draft>()
+    for batch in batches {
+      for at, draft in batch { draft.drop_as(names[at]) }
+
+      // A draft that was refused isn't among the queued, so its copy is judged afresh.
+      var is_any_refused = false
+      for draft in batch.sorted_by(each => each.day) {
+        if queued.has(draft) { continue }
+        is_possible = if queued.last() is some(latest) {
+          latest.day <= draft.day
+        } else {
+          draft is :listing
+        }
+
+        if is_possible { queued.push(draft) } else { is_any_refused = true }
+      }
+
+      expect run_command("collect").exit_code == if is_any_refused { 1 } else { 0 }
+      expect_queued_once(queued)
+    }
+  })
+}
+
+test "whatever fails, a file that has several names is queued once" with scenarios {
+  set_time_limit(120s)
+  with_outbox(() => {
+    Draft.listing.drop_as("new.json")
+    expect run_command("collect").exit_code == 0
+    Draft.sale.drop_as("a.json")
+    Draft.fix.drop_as("b.json")
+    Draft.sale.drop_as("c.json")
+    _ = simulate(() => run_command("collect"))
+
+    Draft.sale.drop_as("d.json")
+    expect run_command("collect").exit_code == 0
+    cut_power()
+    expect run_command("collect").exit_code == 0
+    expect_queued_once([:listing, :sale, :fix])
+  })
+}
