@@ -9,10 +9,6 @@
   way of copying it. So each file of changes states its date, and one that's dated before a book's
   latest change is refused. That's so even if the two name different stores. Dates could be compared
   for each store instead, and then a late withdrawal from just one wouldn't be refused.
-- **Should two files for one book be allowed the same date?** Today the one that's found last wins.
-  So if a price is corrected under the same date, a copy of the first file under a new name brings
-  the old price back. Under its old name it does nothing, even if the editor meant to go back.
-  Refusing a tie would stop both, but editors would have to give each file a time of its own.
 - **May a command leave a process running?** Today that counts as no answer, since the process may be
   the delivery. So a command that always starts a helper, as ssh can, is repeated without end.
 - **Should a new store get the books that are already listed?** Today editors have to list them again.
@@ -29,14 +25,16 @@
 7. The table never calls something confirmed that the store didn't confirm.
 8. Once nothing is pending, a store never shows a record from before a withdrawal, unless it rejected
    that withdrawal. That's so whatever else it rejected.
+9. A file's changes are queued once, under however many names it's dropped, and whatever crashes.
 
 ## Other rules
 - Files with the same date are taken in the order that they're found, and by name if they're found
   together. Dates are compared for each book, whichever stores the changes name.
 - A file is judged when it's collected. So a price that arrives before its listing is refused, even
   if it has a later date. Changes that depend on each other are safest in one file.
-- A file with the same name and contents as one in accepted/ does nothing. To ask again for a change
-  that a store rejected, give it a new date.
+- A copy of an accepted file leaves the inbox, is logged as `already accepted`, and isn't a failure.
+  It's known by the digest that ends each name in accepted/, so a file that's removed from there, or
+  loses that ending, no longer counts. If accepted/ can't be listed, files wait.
 - A file that's dated in the future is refused, and doesn't wait, if it replaces a ready one just as
   that's taken, or if the clock is set back just then. So is one that's opened for writing just then.
 - A power cut just after a file is refused may have it judged again, before any other file.

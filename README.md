@@ -57,6 +57,12 @@ closed, but the outbox can only see that for a local file of its own user's, unl
 
 - `date` says when the changes were decided. The file waits in the inbox until then. It's refused if
   one of its books already has a change with a later date.
+- A file with the same bytes as one in accepted/ does nothing, whatever its name, and even if it's now
+  out of date. So going back to an earlier price takes a new date, and so does asking again for a
+  change that a store rejected. A copy of a refused file is judged afresh.
+- Different files may share a date, and the one that's found last wins, or the last by name if they're
+  found together. A copy that differs by even one byte is a different file, and can undo a correction
+  of the same date. So give a correction a later date.
 - `list` lists a book, or replaces its record. `price` changes its price, in yuan. `withdraw` removes it.
 - Without `stores`, a listing goes to every store, and other changes go to those that have the book.
 - If a book is listed again while its withdrawal is waiting, the store gets both, and WAITING shows
@@ -106,7 +112,7 @@ The other proofs are each about one step, and not about a whole run:
 | Step | Proved | Only tested |
 |-|-|-|
 | Queuing a file's changes to a book | Each store gets exactly the changes that are for it (src/routing.stet), once and in order. They're refused if they're out of date or impossible, and for no other reason | Reading the file, the order in which files are taken, and giving each book its own changes |
-| Taking a file | Before it's queued, its date has come, it isn't known to be open, and none of its books has refused its changes. Its plan is saved before any book changes, and is only removed after the books have been synced | That this takes it whole and once through any crash, or keeps it with a reason |
+| Taking a file | Before it's queued, its date has come, it isn't known to be open, it wasn't found among the accepted, and none of its books has refused its changes. Its plan is saved before any book changes, and is only removed after the books have been synced | Finding a copy among the accepted. That this takes it whole and once, under any names and through any crash, or keeps it with a reason |
 | Saving a book | What's written reads back as the same book | That it goes to that book's file, and lasts |
 | Starting a command | The pair's lock is taken first, and the command gets a copy of it. The book is saved first, with that delivery in flight. A store that accepts `records` never gets a price by itself, unless that was already in flight | That each pair has a lock of its own, which lasts until all the command's processes have ended. The line that the command gets |
 | Recording its ending | A delivery is only confirmed if its command exited with 0. No other store's queue changes | That only exit code 65 rejects it. Time limits, and processes that are left running |

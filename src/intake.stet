@@ -19,6 +19,10 @@ data Plan { file: Text, contents: List<u8>, stores: List<StoreName> }
 
 Plan is Json { is_saved = true }
 
+// The digests that the names in accepted/ end in. That folder only grows, so it's listed once in a
+// collection, and not at all unless there's a file to judge.
+type Accepted { digests: Set<Text>? = none }
+
 const plan_path: Path = "state/plan.json"
 const books_path: Path = "state/books"
 
@@ -29,12 +33,12 @@ pub fn collect(stores: [StoreName], wait: Duration) -> Bool {
   if unfinished_plan() is some(plan) { carry_out(plan) }
 
   taken = io.Folder.open_to_edit("state/taken")
-  var all_accepted = true
+  var accepted = Accepted {}, all_accepted = true
   for name in taken.list_names() {
     // The run that moved it here may have been killed before the move reached the disk.
     taken.sync()
     io.sync("inbox")
-    if not accept_or_refuse(taken, name, stores) { all_accepted = false }
+    if not accept_or_refuse(taken, name, stores, edit accepted) { all_accepted = false }
   }
 
   for arrival in inbox.survey() {
@@ -51,21 +55,29 @@ pub fn collect(stores: [StoreName], wait: Duration) -> Bool {
       continue
     }
 
-    if not accept_or_refuse(taken, arrival.name, stores) { all_accepted = false }
+    if not accept_or_refuse(taken, arrival.name, stores, edit accepted) { all_accepted = false }
   }
 
   all_accepted
 }
 
 // The file is read again here, because it may have been replaced since the survey.
-fn accept_or_refuse(taken: io.Folder, name: Str, stores: [StoreName]) -> Bool {
+fn accept_or_refuse(
+  taken: io.Folder,
+  name: Str,
+  stores: [StoreName],
+  edit accepted: Accepted,
+) -> Bool {
   // None of a file is queued until all of it has been checked, and none if it's refused.
   claim before carry_out(plan) { check(plan) returned _ }
   claim not (carry_out called and refuse called)
 
+  // Nor is it queued if it was found among the accepted.
+  claim before carry_out(plan) { Accepted.has(_, plan.file) returned false }
+
   // A file isn't let go of until it has been accepted, now or earlier, or is among the refused.
   claim before io.Folder.remove(_, _, _) {
-    carry_out returned _ or io.exists returned true or io.Folder.rename returned _
+    carry_out returned _ or Accepted.has returned true or io.Folder.rename returned _
   }
 
   // Nor is one read while it's known to be open, since what's written to it next would be lost.
@@ -86,9 +98,9 @@ fn accept_or_refuse(taken: io.Folder, name: Str, stores: [StoreName]) -> Bool {
     return false
   }
 
-  // A power cut during a move can leave a file under both names, so the same one may come again.
+  // Shared folders make copies, and a power cut during a move can leave a file under both names.
   file = filed_name(name, contents)
-  if io.exists("accepted/{file}") {
+  if accepted.has(file) {
     Log.line("already accepted {file}")
   } else {
     plan = Plan { file, contents, stores }
@@ -98,10 +110,25 @@ fn accept_or_refuse(taken: io.Folder, name: Str, stores: [StoreName]) -> Bool {
     }
 
     carry_out(plan)
+    accepted.add(file)
   }
 
   taken.remove(name)
   true
+}
+
+// Whether a file with the same contents has been accepted, under any name.
+fn Accepted.has(edit self, file: Str) -> Bool {
+  if @digests is none {
+    names = io.list_names("accepted") catch io.Error { reason: :missing, .. } { [] }
+    @digests = Set.of(names.map(name => digest_in(name)))
+  }
+
+  @digests?.has(digest_in(file)) == true
+}
+
+fn Accepted.add(edit self, file: Str) {
+  if edit @digests is some(digests) { digests.add(digest_in(file)) }
 }
 
 // Returns a name that only these contents have, and that's short enough to add to.
@@ -109,6 +136,9 @@ fn filed_name(name: Str, contents: [u8]) -> Text {
   stem = name.cut_last('.').0.first_bytes(200)
   "{stem}-{codec.hex(sha256.sha256(contents)[..8])}.json"
 }
+
+// Returns the end of such a name, which depends on the contents alone.
+fn digest_in(file: Str) -> Text { file.cut_last('-').1 else "" }
 
 // Returns a name of the same form for a file whose contents aren't known.
 fn unread_name(name: Str) -> Text { filed_name(name, Random.bytes(16)) }

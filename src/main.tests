@@ -73,6 +73,29 @@ test "a copy of an accepted file does nothing, even if it's out of date" with sc
   })
 }
 
+test "a file that an earlier version accepted counts too" with scenarios {
+  with_outbox(() => {
+    Draft.listing.drop_as("copy.json")
+    contents = read_file("inbox/copy.json") else panic("it was dropped")
+    write_file("accepted/new-books-f4c0317289e8ea3a.json", contents)
+    expect run_command("collect").exit_code == 0 and files_in("inbox") == []
+    expect saved_book(novel).pairs.is_empty()
+  })
+}
+
+test "no file is taken while it can't be told from a copy" with scenarios {
+  with_outbox(() => {
+    Draft.listing.drop_as("new.json")
+    expect run_command("collect").exit_code == 0
+    Draft.listing.drop_as("copy.json")
+    main_host().edit_disk(disk => disk.denied.push("accepted"))
+    expect run_command("collect").exit_code == 1 and files_in("state/taken") == ["copy.json"]
+    main_host().edit_disk(disk => disk.denied.clear())
+    expect run_command("collect").exit_code == 0
+    expect_queued_once([:listing])
+  })
+}
+
 test "a file that's dated in the future waits for its time, and holds nothing up" with scenarios {
   with_outbox(() => {
     drop("sale.json", [price(novel, "29")], age: -1h)
@@ -112,7 +135,7 @@ test "whenever their dates come, waiting files are taken by date and then by nam
   with_outbox(() => {
     expect run_command("collect").exit_code == 0
     files = ["a", "b", "c"].map(name => (each(0s, 10s, 12s), copy name))
-    for (delay, name) in files { drop("{name}.json", [list(novel, "1")], age: -delay) }
+    for at, (delay, name) in files { drop("{name}.json", [list(novel, "{at}")], age: -delay) }
 
     operation = each(1..=60)
     (first, _) =

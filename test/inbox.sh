@@ -24,9 +24,16 @@ test ! -e state/books/9787020002207.json
 echo "$listing" >&3
 exec 3>&-
 
-# The longest name that there can be, and a name in GBK.
-echo "$listing" > "inbox/$(printf '%0250d' 0).json"
-echo "$listing" > "inbox/$(printf '\272\354\302\245').json"
+# The longest name that there can be, and a name in GBK. The spaces keep them from being copies.
+echo "$listing " > "inbox/$(printf '%0250d' 0).json"
+echo "$listing  " > "inbox/$(printf '\272\354\302\245').json"
+"$PROGRAM" collect
+test "$(ls accepted | wc -l)" = 3
+test "$(ls inbox | wc -l)" = 3
+
+# Copies of those two are known for what they are.
+echo "$listing " > inbox/long-copy.json
+echo "$listing  " > inbox/gbk-copy.json
 "$PROGRAM" collect
 test "$(ls accepted | wc -l)" = 3
 test "$(ls inbox | wc -l)" = 3
