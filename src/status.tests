@@ -56,6 +56,16 @@ test "a first listing isn't shown as confirmed if it was rejected or got no answ
   })
 }
 
+test "a command that can't be run leaves its delivery in flight" with scenarios {
+  with_outbox(() => {
+    Exec.register("jd", ending(0, ""))
+    expect row_after(list(novel, "93")) == "红楼梦 jd ¥93.00 - - -"
+    Exec.register("jd", Script { runnable: false })
+    expect row_after(price(novel, "88"))
+      == `红楼梦 jd ¥93.00 list at ¥88.00 (attempt 1: "jd": it can't be run) - -`
+  })
+}
+
 test "the title and price stay as they were until the store confirms a change" with scenarios {
   with_outbox(() => {
     renamed = list(novel, "49").replace("红楼梦", "石头记")

@@ -10,6 +10,15 @@ drop "$(list $novel 59.7)"
 expect_exit 1 "$PROGRAM" send
 expect_text err 'no such file'
 
+# It has lost its #! line, and then its permission to be run.
+echo 'exit 0' > deliver
+chmod +x deliver
+expect_exit 1 "$PROGRAM" send
+expect_text err "no answer: \"./deliver\": it can't be run"
+chmod -x deliver
+expect_exit 1 "$PROGRAM" send
+expect_text err 'no answer'
+
 command_is 'sleep 60'
 expect_exit 1 "$PROGRAM" send
 expect_text err 'timed out'
