@@ -115,7 +115,7 @@ The other proofs are each about one step, and not about a whole run:
 | Taking a file | Before it's queued, its date has come, it isn't known to be open, it wasn't found among the accepted, and none of its books has refused its changes. Its plan is saved before any book changes, and is only removed after the books have been synced | Finding a copy among the accepted. That this takes it whole and once, under any names and through any crash, or keeps it with a reason |
 | Saving a book | What's written reads back as the same book | That it goes to that book's file, and lasts |
 | Starting a command | The pair's lock is taken first, and the command gets a copy of it. The book is saved first, with that delivery in flight. A store that accepts `records` never gets a price by itself, unless that was already in flight | That each pair has a lock of its own, which lasts until all the command's processes have ended. The line that the command gets |
-| Recording its ending | A delivery is only confirmed if its command exited with 0. No other store's queue changes | That only exit code 65 rejects it. Time limits, and processes that are left running |
+| Recording its ending | A delivery is only confirmed if its command exited with 0, and only rejected if it exited with 65. No other store's queue changes | The reason that's recorded. Time limits, and processes that are left running |
 | Retrying | A pending pair is only held back after it got no answer, and for under 10 minutes | The exact delays, and that senders get round to every pair |
 | A row of the table | CONFIRMED is the confirmed price or `-`, and a confirmed price has that listing's title. The last three columns are `-` only if there's nothing to show | Their wording, which rows are printed, and the lists of files |
 

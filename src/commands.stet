@@ -49,6 +49,11 @@ pub fn run(name: Str, store: Store, isbn: Isbn, delivery: Delivery, lock: io.Loc
   claim (result is :confirmed)
     == any exec.run_streaming(_, _, _, _, _, _) returned ended { ended.status is :exited(0) }
 
+  // It's rejected if the command exited with 65, and not otherwise.
+  claim (result is :rejected(_))
+    == ((any execute(_, _, _) returned ended { ended.status is :exited(65) })
+      or any execute(_, _, _) failed problem { problem.result.status is :exited(65) })
+
   :ok(lock_copy) = Exec.from_file(lock.file, 0)
     else return :no_answer("the lock couldn't be passed to the command")
 
@@ -60,14 +65,8 @@ pub fn run(name: Str, store: Store, isbn: Isbn, delivery: Delivery, lock: io.Loc
     input_permit: exec.any_input(),
   }
 
-  ending = exec.run_streaming(
-    exec.any_program(store.command[0], store.command[1..]),
-    options,
-    timeout: Duration.from_seconds(store.timeout_seconds),
-    input: "{json.encode(message(name, isbn, delivery))}\n".bytes,
-    stop: exec.StopOptions { grace: 1s },
-    on_output: _ => {},
-  ) catch e {
+  line = "{json.encode(message(name, isbn, delivery))}\n"
+  ending = execute(store, options, line) catch e {
     if e.result.status is :exited(0) | :timed_out | :not_runnable | :failed(_) {
       return :no_answer("{e}")
     }
@@ -76,6 +75,20 @@ pub fn run(name: Str, store: Store, isbn: Isbn, delivery: Delivery, lock: io.Loc
   }
 
   outcome_of(ending.status, last_line(ending.error))
+}
+
+// A claim can read this function's failure, but not that of `run_streaming`, which is generic.
+fn execute(store: Store, options: exec.Start, line: Str) -> exec.RunResult {
+  claim if succeeds { exec.run_streaming returned result } else { exec.run_streaming failed }
+
+  exec.run_streaming(
+    exec.any_program(store.command[0], store.command[1..]),
+    options,
+    timeout: Duration.from_seconds(store.timeout_seconds),
+    input: line.bytes,
+    stop: exec.StopOptions { grace: 1s },
+    on_output: _ => {},
+  )
 }
 
 fn outcome_of(status: exec.ExitStatus, said: Str?) -> Outcome {
