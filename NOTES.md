@@ -1,17 +1,11 @@
 # Notes
 
 ## Open questions about the spec
-- **What if a store rejects a combined change?** Had the changes gone one by one, an earlier one
-  might have been accepted. But to fall back on it would send an older price after a newer one, so
-  two of the spec's rules conflict here. The rule about prices wins: the store keeps what it had,
-  and the table shows the rejection until a later change is confirmed.
-- **What makes a price older?** The spec doesn't say, and a file's own times don't survive every
-  way of copying it. So each file of changes states its date, and one that's dated before a book's
-  latest change is refused. That's so even if the two name different stores. Dates could be compared
-  for each store instead, and then a late withdrawal from just one wouldn't be refused.
-- **May a command leave a process running?** Today that counts as no answer, since the process may be
-  the delivery. So a command that always starts a helper, as ssh can, is repeated without end.
 - **Should a new store get the books that are already listed?** Today editors have to list them again.
+- **Is exit code 65 a rejection if the command also leaves a process running?** Today it is, and that
+  process is killed. The owner's rule is that such a command has given no answer, but it was settled
+  as today's behavior, which only covers exit code 0. To apply it to 65 too would have a command that
+  always starts a helper repeat its rejected changes without end.
 
 ## Rules that must always hold
 1. Once a store has confirmed everything, it shows the listing that it would show had every change
@@ -28,8 +22,8 @@
 9. A file's changes are queued once, under however many names it's dropped, and whatever crashes.
 
 ## Other rules
-- Files with the same date are taken in the order that they're found, and by name if they're found
-  together. Dates are compared for each book, whichever stores the changes name.
+- A file's stated date says what's older. Dates are compared for each book, whichever stores the
+  changes name.
 - A file is judged when it's collected. So a price that arrives before its listing is refused, even
   if it has a later date. Changes that depend on each other are safest in one file.
 - A copy of an accepted file leaves the inbox, is logged as `already accepted`, and isn't a failure.
@@ -47,6 +41,7 @@
 - Hidden files in the inbox are ignored. Links, folders, unreadable files and names that don't end
   in .json stay there, and are shown below the table.
 - An ISBN has 13 digits and a correct check digit. A price has at most two places, and may be 0.
+- After a store rejects a combined price or record, no older one is sent in its place.
 - After a rejection, the next price goes as a whole record even to a store that accepts fields, since
   the store may lack the listing. A rejected listing counts as attempted, so its withdrawal is sent.
 - At most one withdrawal and one listing wait. A further withdrawal cancels that listing, and leaves
@@ -58,7 +53,7 @@
 - A delivery that gets no answer is never given up on, and even a withdrawal waits behind it. To
   drop it, have the store's command exit with 65 for it.
 - A command that exits with 0 but leaves a process running for over a second has given no answer.
-  That process is killed.
+  That process is killed. So a command that always starts a helper is repeated without end.
 - A store that's added gets only the listings that are collected from then on. One that's removed
   keeps its rows, and changes to those books are still queued for it. Nothing is sent to it until
   it's back, and it doesn't get the books that were first listed meanwhile.

@@ -121,6 +121,14 @@ test "after a rejected listing, a price goes as a whole record, and a withdrawal
   expect pair.drain(:fields) == [:list(novel(49.00))] and pair.rejected is none
 }
 
+test "after a combined change is rejected, no older one is sent in its place" {
+  var pair = listed()
+  pair.add_all([each<Change>(:price(49.00), :list(novel(49.00))), :price(0.01)])
+  _ = pair.start(each(:fields, :records))
+  pair.reject("too cheap")
+  expect not pair.is_pending() and pair.confirmed == novel(59.70)
+}
+
 test "an unlisted book can't be priced" {
   var pair = listed()
   pair.add_all([:withdraw])
