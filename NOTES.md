@@ -1,11 +1,7 @@
 # Notes
 
 ## Open questions about the spec
-- **Should a new store get the books that are already listed?** Today editors have to list them again.
-- **Is exit code 65 a rejection if the command also leaves a process running?** Today it is, and that
-  process is killed. The owner's rule is that such a command has given no answer, but it was settled
-  as today's behavior, which only covers exit code 0. To apply it to 65 too would have a command that
-  always starts a helper repeat its rejected changes without end.
+None.
 
 ## Rules that must always hold
 1. Once a store has confirmed everything, it shows the listing that it would show had every change
@@ -20,6 +16,13 @@
 8. Once nothing is pending, a store never shows a record from before a withdrawal, unless it rejected
    that withdrawal. That's so whatever else it rejected.
 9. A file's changes are queued once, under however many names it's dropped, and whatever crashes.
+10. A sync never changes what the editors asked for. It never lists a book at a store where it's
+    withdrawn, and never changes another store's queue.
+11. Once a store has confirmed everything after a sync, it shows the latest record of each book that
+    was queued. Rule 2 holds of a sync's prices too.
+12. Repeating a sync, with nothing collected or sent in between, changes nothing.
+13. A sync never sees part of a file, even after a crash. If it's killed, running it again finishes
+    the job, and once it has ended a power cut loses none of it.
 
 ## Other rules
 - A file's stated date says what's older. Dates are compared for each book, whichever stores the
@@ -53,11 +56,23 @@
 - A delivery that gets no answer is never given up on, and even a withdrawal waits behind it. To
   drop it, have the store's command exit with 65 for it.
 - A command that exits with 0 but leaves a process running for over a second has given no answer.
-  That process is killed. So a command that always starts a helper is repeated without end.
-- A store that's added gets only the listings that are collected from then on. One that's removed
+  That process is killed. So a command that always starts a helper is repeated without end. Exit
+  code 65 is a rejection even if the command leaves a process running.
+- A store that's added gets earlier books only by a sync or from the editors. One that's removed
   keeps its rows, and changes to those books are still queued for it. Nothing is sent to it until
-  it's back, and it doesn't get the books that were first listed meanwhile.
+  it's back, and then it too needs a sync for the books that were first listed meanwhile.
 - A watcher notices an edit of stores.json, and pauses while that's invalid. After a file is refused,
   it leaves the inbox for 10 seconds.
-- One run collects at a time. `collect` and `send` wait their turn, but a watcher goes on delivering.
+- One run collects or syncs at a time, and a dry run counts as one. `collect`, `send` and `sync` wait
+  their turn, but a watcher goes on delivering.
 - One sender shares its time about equally among the stores that have something pending.
+- Each listing or withdrawal that a sync queues takes the next revision, and from then on is treated
+  as an editor's. A sync has no date, so it makes no file out of date.
+- A rejected withdrawal is remembered until the store confirms something, even behind later
+  rejections. Only a `rejected` book has it repeated, and not one that's queued `again`. One that was
+  already behind a later rejection when `sync` was added isn't known.
+- The store after `--like` has to be in stores.json too. An ISBN after `--only` or `--except` that no
+  book has isn't a mistake, and a book that's left out isn't read.
+- Trouble with the inbox doesn't stop a sync, which then exits with 1. If a file is partly queued and
+  can't be finished, the sync leaves out that file's books, or all books if it can't tell which.
+- A dry run counts all of a file that a stopped run had begun to queue, since that can't be undone.
