@@ -43,6 +43,12 @@ command_is 'seq 100000 >&2; echo 定价过低 >&2; exit 65'
 expect_exit 1 "$PROGRAM" send
 expect_text err 'rejected: 定价过低'
 
+# A rejection stands, whatever the command left running.
+drop "$(price $novel 2)"
+command_is 'sleep 60 & echo suspended >&2; exit 65'
+expect_exit 1 "$PROGRAM" send
+expect_text err 'rejected: suspended'
+
 # The command hands its work to a process in another session, which has closed the lock's
 # descriptor. Then the sender is killed. That old price mustn't arrive after the next sender's.
 drop "$(price $novel 49)"
