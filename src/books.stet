@@ -285,8 +285,11 @@ pub fn Book.finish(
     match outcome {
       :confirmed => @pairs[store].confirmed == after(sent.change, (old @pairs)[store].confirmed)
         and @pairs[store].rejected is none
-      :rejected(reason) => @pairs[store].rejected == Rejection { change: sent.change, reason }
-        and @pairs[store].waiting == (old @pairs)[store].waiting
+      :rejected(reason) => @pairs[store].rejected == Rejection {
+        change: sent.change,
+        reason,
+        follows_withdrawal: (old @pairs)[store].has_rejected_withdrawal(),
+      } and @pairs[store].waiting == (old @pairs)[store].waiting
       :no_answer(reason) => @pairs == old @pairs
         and @attempts.get(store)?.failure == Failure { at: now, reason }
     }

@@ -33,6 +33,8 @@ pub type History {
   last_confirmed: Listing? = none,
   // The change that the store last answered, if it rejected it.
   last_rejected: Change? = none,
+  // Whether the store has rejected a withdrawal since it last confirmed a delivery.
+  has_rejected_withdrawal: Bool = false,
   // The last attempt, if the store hasn't answered it.
   unanswered: Delivery? = none,
   // These are revisions, or 0 for none: of the editors' last withdrawal, of the last one that the
@@ -79,6 +81,7 @@ pub type History {
 
   // What's recorded as confirmed or rejected is just what the store has said.
   claim @pair.confirmed == @last_confirmed and @pair.rejected?.change == @last_rejected
+  claim @pair.has_rejected_withdrawal() == @has_rejected_withdrawal
 
   // Until the store answers an attempt, that's what is in flight, and nothing else is sent.
   claim @pair.in_flight == @unanswered
@@ -165,10 +168,15 @@ pub fn History.play(edit self, event: Event) {
       if @unanswered?.change is some(:withdraw) { @may_be_listed = false }
       @pair.confirm()
       (@last_confirmed, @last_rejected, @unanswered) = (@shown, none, none)
+      @has_rejected_withdrawal = false
       @has_arrived = false
     }
     :rejection(reason) => if @unanswered is some(delivery) {
-      if delivery.change is :withdraw { @rejected_withdrawal = delivery.revision }
+      if delivery.change is :withdraw {
+        @rejected_withdrawal = delivery.revision
+        @has_rejected_withdrawal = true
+      }
+
       @pair.reject(reason)
       @last_rejected = @unanswered.take()?.change
       @has_arrived = false

@@ -10,7 +10,12 @@ pub Accepts is Json
 // `revision` counts the editors' changes, up to the last one that `change` includes.
 pub data Delivery is Json { revision: Size, change: Change }
 
-pub data Rejection is Json { change: Change, reason: Text }
+pub data Rejection is Json {
+  change: Change,
+  reason: Text,
+  // Whether the store had already rejected a withdrawal, and confirmed nothing in between.
+  follows_withdrawal: Bool = false,
+}
 
 pub type Pair {
   pub readonly revision: Size = 0,
@@ -54,6 +59,11 @@ pub fn Pair.is_pending(self) -> Bool { @in_flight is not none or @waiting is not
 // counts, since an earlier attempt at it may have got through.
 pub fn Pair.was_attempted(self) -> Bool {
   @confirmed is not none or @in_flight is not none or @rejected is not none
+}
+
+// Whether the store has rejected a withdrawal, and confirmed nothing since.
+pub fn Pair.has_rejected_withdrawal(self) -> Bool {
+  @rejected is some(last) and (last.change is :withdraw or last.follows_withdrawal)
 }
 
 // Queues an editor's change. Returns false, and does nothing, for the price of an unlisted book.
@@ -138,5 +148,6 @@ pub fn Pair.reject(edit self, reason: Str) {
   claim @waiting == old @waiting and @withdraw_first == old @withdraw_first
 
   delivery = @in_flight.take() else panic("a delivery is in flight")
-  @rejected = Rejection { change: delivery.change, reason }
+  follows_withdrawal = @has_rejected_withdrawal()
+  @rejected = Rejection { change: delivery.change, reason, follows_withdrawal }
 }

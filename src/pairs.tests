@@ -7,6 +7,11 @@ fn Pair.add_all(edit self, changes: [Change]) {
   for change in changes { expect @add(change) }
 }
 
+// Sends all that's pending to a store that rejects everything.
+fn Pair.reject_all(edit self) {
+  while @start(:fields) is not none { @reject("account suspended") }
+}
+
 // Sends all that's pending to a store that confirms everything, and returns what was sent.
 fn Pair.drain(edit self, accepts: Accepts) -> List<Change> {
   var sent = List<Change>()
@@ -151,4 +156,33 @@ test "a pair that was saved when a listing replaced its withdrawal still opens, 
     """
   var pair = json.decode<Pair>(saved)
   expect pair.drain(:fields) == [:list(novel(79.00))]
+}
+
+test "a rejected withdrawal is remembered behind later rejections, until a confirmation" {
+  var pair = listed()
+  pair.add_all([:price(49.00)])
+  pair.reject_all()
+  expect not pair.has_rejected_withdrawal()
+
+  for change in [Change.withdraw, :list(novel(79.00)), :price(75.00)] {
+    pair.add_all([change])
+    pair.reject_all()
+    expect pair.has_rejected_withdrawal() and json.decode<Pair>(json.encode(pair)) == pair
+  }
+
+  pair.add_all([:price(69.00)])
+  _ = pair.drain(:fields)
+  expect not pair.has_rejected_withdrawal()
+}
+
+test "a pair that was saved with only its last rejection has a withdrawal only if that was one" {
+  record = `{"title":"红楼梦","author":"曹雪芹","price":79.00}`
+  change = each<Text>(`"withdraw"`, "\{\"list\":{record}}")
+  saved = """
+    \{"revision":3,"wanted":{record},"waiting":\{"list":{record}},
+     "rejected":\{"change":{change},"reason":"no"}}
+    """
+  var pair = json.decode<Pair>(saved)
+  pair.reject_all()
+  expect pair.has_rejected_withdrawal() == change.contains("withdraw")
 }
