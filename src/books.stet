@@ -2,7 +2,7 @@
 import json { Json }
 import ./change_files { Edit }
 import ./listings { Change, after }
-import ./pairs { Accepts, Delivery, Pair, Rejection }
+import ./pairs { Accepts, Delivery, Pair, Rejection, Why }
 import ./routing { can_take, is_for, is_possible, queued }
 import ./stores { StoreName }
 
@@ -224,6 +224,16 @@ fn Book.add(edit self, store: StoreName, change: Change) {
   if change is not :list(_) and not @pairs.has(store) { fail Refusal.not_listed_at(store) }
   edit pair = @pairs.get_or_insert(store, Pair.new())
   if not pair.add(change) { fail Refusal.not_listed_at(store) }
+}
+
+// Queues what the store is missing, and returns why, or none if it's missing nothing. A store that
+// has never had the book gets it only if it's listed at the store `like`.
+pub fn Book.sync(edit self, store: StoreName, like: StoreName?, is_all: Bool) -> Why? {
+  if edit @pairs.get(store) is some(pair) { return pair.sync(is_all) }
+
+  listing = try @pairs.get(try like)?.wanted
+  @pairs[store] = Pair.new().with_change(:list(listing)) else panic("a listing is never refused")
+  :new
 }
 
 // A sender touches nothing but its own pair, and nothing that decides whether a file is refused.

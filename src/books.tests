@@ -113,3 +113,22 @@ test "the delay after a failure doubles, up to ten minutes" {
     expect book.is_due("jd", :backing_off, at(999)) and book.is_due("jd", :at_once, at(1000))
   }
 }
+
+test "a new store gets the other's latest record, and it's then an ordinary book there" {
+  var book = Book.new().with_one(1, :list(novel)).with_one(2, :price(49.00), "jd")
+  expect book.sync("tmall", like: none, is_all: true) is none and not book.pairs.has("tmall")
+  expect book.sync("tmall", like: "jd", is_all: each(false, true)) == :new
+  expect book.pairs["tmall"].waiting == :list(Listing { ..novel, price: 49.00 })
+
+  // The sync has no date, so this isn't out of date.
+  priced = book.with_one(2, :price(45.00)).pairs["tmall"]
+  expect priced.waiting == :list(Listing { ..novel, price: 45.00 }) and priced.revision == 2
+}
+
+test "a book isn't copied from a store that doesn't list it, or to one that has withdrawn it" {
+  original = Book.new().with_one(1, :list(novel)).with_one(2, :withdraw, "jd")
+  (store, like) =
+    each<(StoreName, StoreName)>(("tmall", "jd"), ("tmall", "amazon"), ("jd", "dangdang"))
+  var book = copy original
+  expect book.sync(store, like, is_all: true) is none and book == original
+}

@@ -7,7 +7,8 @@ pub type Accepts = fields | records
 
 pub Accepts is Json
 
-// `revision` counts the editors' changes, up to the last one that `change` includes.
+// `revision` counts the changes that editors and syncs have queued, up to the last one that
+// `change` includes.
 pub data Delivery is Json { revision: Size, change: Change }
 
 pub data Rejection is Json {
@@ -16,6 +17,9 @@ pub data Rejection is Json {
   // Whether the store had already rejected a withdrawal, and confirmed nothing in between.
   follows_withdrawal: Bool = false,
 }
+
+// Why a sync queued a book.
+pub type Why = rejected | new | again
 
 pub type Pair {
   pub readonly revision: Size = 0,
@@ -94,6 +98,21 @@ pub fn Pair.add(edit self, change: Change) -> Bool {
 pub fn Pair.with_change(self, change: Change) -> Pair? {
   var pair = copy self
   if pair.add(change) { pair } else { none }
+}
+
+// Queues again what the editors last asked for, if the store has rejected it. With `is_all`, any
+// listing is queued again. Returns none, and does nothing, if the store isn't missing anything.
+pub fn Pair.sync(edit self, is_all: Bool) -> Why? {
+  latest = copy @wanted
+  if @rejected is not none and not @is_pending() {
+    if latest is none or @has_rejected_withdrawal() { _ = @add(:withdraw) }
+    if latest is some(listing) { _ = @add(:list(listing)) }
+    return :rejected
+  }
+
+  if not is_all or @waiting is some(:list(_)) { return none }
+  _ = @add(:list(try latest))
+  :again
 }
 
 // Returns what to send next, which is in flight from then on.

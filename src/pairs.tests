@@ -186,3 +186,70 @@ test "a pair that was saved with only its last rejection has a withdrawal only i
   pair.reject_all()
   expect pair.has_rejected_withdrawal() == change.contains("withdraw")
 }
+
+test "a sync repeats a rejected price as a whole listing, with the next revision" {
+  var pair = listed()
+  pair.add_all([:price(49.00)])
+  pair.reject_all()
+  is_all = each(false, true)
+  expect pair.sync(is_all) == :rejected and pair.sync(is_all) is none
+  expect pair.rejected?.reason == "account suspended"
+  expect pair.start(:fields) == Delivery { revision: 3, change: :list(novel(49.00)) }
+}
+
+test "a sync repeats a rejected withdrawal, but not a confirmed one" {
+  var pair = listed()
+  pair.add_all([:withdraw])
+  pair.reject_all()
+  expect pair.sync(each(false, true)) == :rejected
+  expect pair.drain(:fields) == [:withdraw] and pair.revision == 3
+  expect pair.sync(is_all: true) is none and not pair.is_pending()
+}
+
+test "a sync puts a withdrawal before the listing only if the store rejected it" {
+  var pair = listed()
+  pair.add_all([:withdraw, :list(novel(79.00))])
+  is_withdrawal_rejected = each(false, true)
+  if not is_withdrawal_rejected {
+    _ = pair.start(:fields)
+    pair.confirm()
+  }
+
+  pair.reject_all()
+  expect pair.sync(is_all: false) == :rejected
+  if is_withdrawal_rejected {
+    expect pair.start(:fields) == Delivery { revision: 4, change: :withdraw }
+    pair.confirm()
+  }
+
+  revision = if is_withdrawal_rejected { 5 } else { 4 }
+  expect pair.start(:fields) == Delivery { revision, change: :list(novel(79.00)) }
+}
+
+test "a sync leaves a rejected book alone if something is waiting or in flight" {
+  var pair = listed()
+  pair.add_all([:price(49.00)])
+  pair.reject_all()
+  pair.add_all([:price(45.00)])
+  if each(false, true) { _ = pair.start(:fields) }
+  before = copy pair
+  expect pair.sync(is_all: false) is none and pair == before
+}
+
+test "listing a book again absorbs a waiting price, and waits behind what's in flight" {
+  var pair = listed()
+  pair.add_all([:price(49.00)])
+  _ = pair.start(:fields)
+  pair.add_all([:price(45.00)])
+  expect pair.sync(is_all: true) == :again and pair.sync(is_all: true) is none
+  expect pair.drain(:fields) == [:price(49.00), :list(novel(45.00))] and pair.revision == 4
+}
+
+test "what a sync queued combines with the editors' later changes" {
+  var pair = listed()
+  expect pair.sync(is_all: true) == :again
+  (change, sent) =
+    each<(Change, Change)>((:price(45.00), :list(novel(45.00))), (:withdraw, :withdraw))
+  pair.add_all([change])
+  expect pair.drain(:fields) == [sent]
+}
