@@ -9,7 +9,7 @@ import json { Json }
 import sha256
 import system
 import ./books
-import ./change_files { Invalid }
+import ./change_files { ChangeFile, Invalid, Isbn }
 import ./folder
 import ./inbox
 import ./stores { StoreName }
@@ -23,13 +23,22 @@ Plan is Json { is_saved = true }
 // collection, and not at all unless there's a file to judge.
 type Accepted { digests: Set<Text>? = none }
 
+const lock_path: Path = "state/intake.lock"
 const plan_path: Path = "state/plan.json"
 const books_path: Path = "state/books"
 
 // Takes every file that's ready. Returns false if any was refused, or couldn't be moved. If
 // another run is still collecting after `wait`, the inbox is left to that one.
 pub fn collect(stores: [StoreName], wait: Duration) -> Bool {
-  _lock = io.lock("state/intake.lock", wait) catch io.Error { reason: :busy, .. } { return true }
+  held = lock(wait) catch io.Error { reason: :busy, .. } { return true }
+  collect_holding(held, stores)
+}
+
+// Keeps other runs from collecting or syncing, until it's dropped.
+pub fn lock(wait: Duration) -> io.Lock { io.lock(lock_path, wait) }
+
+// Collects for a caller that has taken that lock.
+pub fn collect_holding(_lock: io.Lock, stores: [StoreName]) -> Bool {
   if unfinished_plan() is some(plan) { carry_out(plan) }
 
   taken = io.Folder.open_to_edit("state/taken")
@@ -186,6 +195,16 @@ fn unfinished_plan() -> Plan? {
   json.decode_saved<Plan>(saved) catch e { fail damaged_plan("{e}") }
 }
 
+fn Plan.changes(self) -> ChangeFile {
+  change_files.parse(@contents) catch e { fail damaged_plan(e.reason) }
+}
+
+// The books of the file that a run has begun to queue and not finished, if there is one.
+pub fn unfinished_books() -> Set<Isbn> {
+  plan = unfinished_plan() else return Set()
+  Set.of(plan.changes().edits.keys())
+}
+
 fn carry_out(plan: Plan) {
   // The plan is on the disk before any book changes, and stays until all of them are there too.
   claim before folder.update_book(_, _) { io.save(plan_path, _, _) returned _ }
@@ -194,7 +213,7 @@ fn carry_out(plan: Plan) {
     io.sync(books_path) returned _ and folder.update_book never failed
   }
 
-  changes = change_files.parse(plan.contents) catch e { fail damaged_plan(e.reason) }
+  changes = plan.changes()
 
   // An unfinished plan is saved again too, since its first save may not have reached the disk.
   io.save(plan_path, json.encode(plan))

@@ -6,6 +6,7 @@ import io
 import sockets
 import tasks
 import ./books
+import ./change_files { Isbn, parse_isbn }
 import ./commands
 import ./folder
 import ./intake
@@ -13,6 +14,7 @@ import ./pairs
 import ./sender
 import ./status
 import ./stores { StoreName, Stores }
+import ./syncs
 import ./watcher
 
 // The claims on `deliver_next` cover every delivery, because there's no other way to make one.
@@ -34,6 +36,7 @@ type Command =
   | send(Filter)    // collect, and then deliver what's pending
   | watch(Filter)   // keep collecting and delivering until a signal comes
   | status(Filter)  // show what's confirmed, pending and rejected
+  | sync(Sync)      // collect, and then queue what a store is missing
 
 data Filter {
   store: StoreName?,  // only this store
@@ -41,11 +44,42 @@ data Filter {
 
 Filter is cli.Cli { store as "--store NAME" }
 
-fn Command.only_store(self) -> StoreName? {
-  match self {
-    :collect => none
-    :send(filter) | :watch(filter) | :status(filter) => filter.store
+data Sync {
+  store: StoreName,         // the store to bring up to date
+  like: StoreName?,         // give it the books that it never had, as they are at this store
+  all: Bool,                // list every book again, for a store that has lost them
+  only: List<TypedIsbn>,    // only this book, and any others that are named like it
+  except: List<TypedIsbn>,  // leave this book out
+} where like != store, "a store can't be like itself"
+
+Sync is cli.Cli {
+  store as "--store NAME", like as "--like OTHER", only as "--only ISBN", except as "--except ISBN"
+}
+
+type TypedIsbn = Text where parse_isbn(it) is not none, "isn't a valid ISBN-13"
+
+fn isbns(typed: [TypedIsbn]) -> Set<Isbn> {
+  Set.of(typed.map(text => parse_isbn(text) else panic("its type has checked it")))
+}
+
+fn Sync.request(self) -> syncs.Request {
+  syncs.Request {
+    store: @store,
+    like: @like,
+    is_all: @all,
+    only: isbns(@only),
+    except: isbns(@except),
   }
+}
+
+fn Command.named_stores(self) -> List<StoreName> {
+  named: List<StoreName?> = match self {
+    :collect => []
+    :send(filter) | :watch(filter) | :status(filter) => [filter.store]
+    :sync(options) => [options.store, options.like]
+  }
+
+  named.filter_map(name => name)
 }
 
 // Returns false if some of the work wasn't done.
@@ -59,6 +93,7 @@ fn run(command: Command, stores: Stores) -> Bool {
       true
     })
     :status(filter) => status.print(filter.store)
+    :sync(options) => syncs.run(options.request(), stores.keys())
   }
 }
 
@@ -79,7 +114,7 @@ fn until_signal<E>(work: fn() -> Bool fails E) -> Bool {
 fn main() -> u8 {
   options = cli.read<Outbox>("outbox") catch e { return cli.report(e) }
   stores = folder.load_stores() catch e { return io.report(2, "outbox: {e}") }
-  if options.command.only_store() is some(name) and not stores.has(name) {
+  if options.command.named_stores().first_where(each => not stores.has(each)) is some(name) {
     return io.report(2, "outbox: stores.json has no store named {name}")
   }
 

@@ -5,6 +5,7 @@ import ./books { Attempts, Book }
 import ./change_files { Isbn }
 import ./folder
 import ./inbox
+import ./pairs { Pair }
 
 const heading: List<Text> = [
   "ISBN", "TITLE", "STORE", "CONFIRMED", "IN FLIGHT", "WAITING", "REJECTED",
@@ -55,16 +56,22 @@ fn row(isbn: Isbn, book: Book, store: Str) -> List<Text> {
   claim (result[6] == "-") == (book.pairs[store].rejected is none)
 
   pair = book.pairs[store]
-  first = if pair.withdraw_first is none { "" } else { "withdraw, then " }
   [
     isbn,
-    (pair.confirmed else pair.wanted)?.title else nothing,
+    title(pair),
     store,
     pair.confirmed.map(listing => "¥{listing.price}") else nothing,
     pair.in_flight.map(sent => "{sent.change}{progress(book.attempts.get(store))}") else nothing,
-    pair.waiting.map(change => "{first}{change}") else nothing,
+    waiting(pair),
     pair.rejected.map(rejection => "{rejection.change}: {rejection.reason}") else nothing,
   ]
+}
+
+pub fn title(pair: Pair) -> Text { (pair.confirmed else pair.wanted)?.title else nothing }
+
+pub fn waiting(pair: Pair) -> Text {
+  first = if pair.withdraw_first is none { "" } else { "withdraw, then " }
+  pair.waiting.map(change => "{first}{change}") else nothing
 }
 
 fn progress(attempts: Attempts?) -> Text {

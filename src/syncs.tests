@@ -1,0 +1,170 @@
+// These tests run the real main on a simulated machine.
+import io
+import json
+import server/scenarios { CommandResult, main_host, read_file, run_command, write_file }
+import ./helpers { drop, files_in, list, novel, price, saved_book, stores_json, trilogy, withdraw }
+import ./main as outbox
+
+const heading_alone = "ISBN  TITLE  WHY  CHANGE\n"
+
+port Shops {
+  receive(line: Str) -> u8
+}
+
+// `received` has what the store jd didn't reject, as in "9787020002207 2 list 59.70".
+shared type FakeShops { is_jd_suspended: Bool = false, received: List<Text> = [] }
+
+data Heard is json.Json {
+  store: Text,
+  isbn: Text,
+  revision: Int,
+  action: Text,
+  price: json.RawJson?,
+}
+
+FakeShops is Shops {
+  fn receive(edit self, line: Str) -> u8 {
+    heard = json.try_decode<Heard>(line) else panic("the message is invalid")
+    if heard.store != "jd" { return 0 }
+    if @is_jd_suspended { return 65 }
+    @received.push("{heard.isbn} {heard.revision} {heard.action} {heard.price?.text() else "-"}")
+    0
+  }
+}
+
+with Shops = FakeShops {}
+
+fn store_command() -> u8 {
+  input = io.read_stdin() catch _ { return 1 }
+  Shops.receive(input.utf8_lossy())
+}
+
+fn send(changes: [Text]) {
+  drop("change.json", changes)
+  _ = run_command("send")
+}
+
+// Two books are on sale at dangdang and jd, and then tmall is added.
+fn with_catalog(scene: fn()) {
+  scenarios.run(outbox.main, autostart: false, other_programs: _ => store_command(), () => {
+    write_file("stores.json", stores_json)
+    send([list(novel, "59.70"), list(trilogy, "93")])
+    Shops.received.clear()
+    tmall = `{"tmall": {"accepts": "fields", "command": ["tmall"]}, "dangdang"`
+    write_file("stores.json", stores_json.replace(`{"dangdang"`, tmall))
+    scene()
+  })
+}
+
+fn isbns_in(result: CommandResult) -> List<Text> {
+  result.stdout.lines().filter(line => line.starts_with("978")).map(line => copy line[..13])
+}
+
+fn all_files() -> Map<Text, List<u8>> { main_host().edit_disk(disk => copy disk.files) }
+
+test "a store that's missing nothing gets a heading and a count" with scenarios {
+  with_catalog(() => {
+    expect run_command("sync --store {each("jd", "tmall")}")
+      == CommandResult { stdout: "{heading_alone}books queued: 0\n" }
+  })
+}
+
+test "the options combine, each row has the queued title, and nothing is sent" with scenarios {
+  with_catalog(() => {
+    Shops.is_jd_suspended = true
+    send([list(trilogy, "79").replace("红楼梦", "三体")])
+    drop("new.json", [list("9787020024759", "39").replace("}", `,"stores":["dangdang"]}`)])
+    Shops.is_jd_suspended = false
+    command = "sync --store jd --like dangdang --all"
+    expect run_command(command).stdout == """
+      ISBN           TITLE   WHY       CHANGE
+      9787020002207  红楼梦  again     list at ¥59.70
+      9787020024759  红楼梦  new       list at ¥39.00
+      9787536692930  三体    rejected  list at ¥79.00
+      books queued: 3
+
+      """
+    expect saved_book(novel).is_pending("jd") and Shops.received == []
+
+    before = all_files()
+    expect run_command(command).stdout == "{heading_alone}books queued: 0\n"
+    expect all_files() == before
+  })
+}
+
+test "a withdrawal has the title that the status shows, which may be none" with scenarios {
+  with_catalog(() => {
+    Shops.is_jd_suspended = true
+    send([list("9787020024759", "39")])
+    send([withdraw(novel), withdraw("9787020024759")])
+    expect run_command("sync --store jd").stdout == """
+      ISBN           TITLE   WHY       CHANGE
+      9787020002207  红楼梦  rejected  withdraw
+      9787020024759  -       rejected  withdraw
+      books queued: 2
+
+      """
+  })
+}
+
+test "--only and --except may be repeated and have hyphens, and --except wins" with scenarios {
+  with_catalog(() => {
+    (options, queued) = each<(Text, List<Text>)>(
+      ("--only 978-7-02-000220-7", [novel]),
+      ("--only {trilogy} --only {novel} --only {novel}", [novel, trilogy]),
+      ("--except 978-7-02-000220-7", [trilogy]),
+      ("--except {novel} --except {trilogy}", []),
+      ("--except {novel} --only {novel} --only {trilogy}", [trilogy]),
+      ("--only {novel} --except {novel}", []),
+      ("--only 9787020024759", []),
+    )
+    result = run_command("sync --store tmall --like jd {options}")
+    expect result.exit_code == 0 and isbns_in(result) == queued
+    for isbn in [novel, trilogy] {
+      expect saved_book(isbn).pairs.has("tmall") == queued.has(isbn)
+    }
+
+    expect files_in("state/books").size == 2
+  })
+}
+
+test "a wrong option collects and queues nothing" with scenarios {
+  with_catalog(() => {
+    (options, message) = each(
+      ("--all", "--store"),
+      ("--store amazon --like jd", "no store named amazon"),
+      ("--store jd --all --like amazon", "no store named amazon"),
+      ("--store jd --all --like jd", "like itself"),
+      ("--store jd --all --only 9787020002208", "valid ISBN"),
+      ("--store jd --all --except 978702000220", "valid ISBN"),
+    )
+    drop("sale.json", [price(novel, "49")])
+    before = all_files()
+    result = run_command("sync {options}")
+    expect result.exit_code == 2 and result.stdout == "" and result.stderr.contains(message)
+    expect all_files() == before
+  })
+}
+
+test "a refused file or trouble with the inbox doesn't stop the sync" with scenarios {
+  with_catalog(() => {
+    drop("early.json", [price("9787020024759", "35")])
+    if each(false, true) { main_host().edit_disk(disk => disk.denied.push("accepted")) }
+    result = run_command("sync --store tmall --like jd")
+    expect result.exit_code == 1 and isbns_in(result) == [novel, trilogy]
+  })
+}
+
+test "a damaged or unreadable book is reported, and the others are still done" with scenarios {
+  with_catalog(() => {
+    if each(false, true) {
+      main_host().edit_disk(disk => disk.denied.push("state/books/{novel}.json"))
+    } else {
+      write_file("state/books/{novel}.json", "?")
+    }
+
+    result = run_command("sync --store tmall --like jd")
+    expect result.exit_code == 1 and result.stderr.contains(novel) and isbns_in(result) == [trilogy]
+    expect run_command("sync --store tmall --like jd --except {novel}").exit_code == 0
+  })
+}
