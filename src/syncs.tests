@@ -1,7 +1,11 @@
 // These tests run the real main on a simulated machine.
 import io
 import json
-import server/scenarios { CommandResult, main_host, read_file, run_command, write_file }
+import sim
+import tasks
+import server/scenarios {
+  CommandResult, main_host, read_file, remove_file, run_command, start_command, wait, write_file,
+}
 import ./helpers { drop, files_in, list, novel, price, saved_book, stores_json, trilogy, withdraw }
 import ./main as outbox
 
@@ -39,8 +43,11 @@ fn store_command() -> u8 {
   Shops.receive(input.utf8_lossy())
 }
 
+// Files are this old, so that they're due even if a simulation sets the clock back.
+const age = 1000 * 24h
+
 fn send(changes: [Text]) {
-  drop("change.json", changes)
+  drop("change.json", changes, age)
   _ = run_command("send")
 }
 
@@ -166,5 +173,145 @@ test "a damaged or unreadable book is reported, and the others are still done" w
     result = run_command("sync --store tmall --like jd")
     expect result.exit_code == 1 and result.stderr.contains(novel) and isbns_in(result) == [trilogy]
     expect run_command("sync --store tmall --like jd --except {novel}").exit_code == 0
+  })
+}
+
+fn cut_power() {
+  main_host().power_loss()
+  main_host().start()
+}
+
+// jd has rejected a price, and a withdrawal with the listing after it. Now it takes changes again.
+fn suspend_and_restore_jd() {
+  Shops.is_jd_suspended = true
+  send([price(novel, "49"), withdraw(trilogy), list(trilogy, "79")])
+  Shops.is_jd_suspended = false
+}
+
+const caught_up: List<Text> = [
+  "{novel} 3 list 49.00",
+  "{trilogy} 4 withdraw -",
+  "{trilogy} 5 list 79.00",
+]
+
+test "whatever fails, running a sync again finishes it, and a power cut then loses nothing"
+    with scenarios {
+  set_time_limit(120s)
+  with_catalog(() => {
+    suspend_and_restore_jd()
+    first = simulate(() => run_command("sync --store jd"))
+    if first.exit_code != 0 { expect run_command("sync --store jd").exit_code == 0 }
+    cut_power()
+    expect run_command("send").exit_code == 0 and Shops.received == caught_up
+  })
+}
+
+test "two syncs and two senders at once deliver what's missing once" with scenarios {
+  set_time_limit(120s)
+  with_catalog(() => {
+    suspend_and_restore_jd()
+    commands = ["send", "sync --store jd", "sync --store jd", "send"]
+    results = simulate(only: [], () => tasks.map_index(4, at => run_command(commands[at])))
+    expect results.all(result => result.exit_code == 0)
+    expect results.flat_map(result => isbns_in(result)) == [novel, trilogy]
+    expect run_command("send").exit_code == 0 and Shops.received.sorted() == caught_up
+  })
+}
+
+// If a sync like jd saw part of this, it would give tmall one old price and one new.
+fn drop_sale_at_jd() {
+  changes = [novel, trilogy].map(isbn => price(isbn, "10").replace("}", `,"stores":["jd"]}`))
+  drop("sale.json", changes, age)
+}
+
+fn books_on_sale_at_tmall() -> Int {
+  [novel, trilogy].count(isbn => saved_book(isbn).pairs["tmall"].wanted?.price == 10.00)
+}
+
+test "whatever stopped a collection, a sync sees all of its file" with scenarios {
+  set_time_limit(120s)
+  with_catalog(() => {
+    drop_sale_at_jd()
+    _ = simulate(() => run_command("collect"))
+    expect run_command("sync --store tmall --like jd").exit_code == 0
+    expect books_on_sale_at_tmall() == 2
+  })
+}
+
+test "if a sync's own collection fails, it sees all of the file or none" with scenarios {
+  set_time_limit(120s)
+  with_catalog(() => {
+    drop_sale_at_jd()
+    _ = simulate(() => run_command("sync --store tmall --like jd"))
+    seen = [novel, trilogy].filter_map(isbn => saved_book(isbn).pairs.get("tmall")?.wanted?.price)
+    at_jd = [novel, trilogy].count(isbn => saved_book(isbn).pairs["jd"].wanted?.price == 10.00)
+    if at_jd == 1 { expect seen == [] }
+    expect seen.all(amount => (amount == 10.00) == (at_jd == 2))
+  })
+}
+
+test "wherever a sync is suspended, a file that's collected meanwhile isn't seen in part"
+    with scenarios {
+  set_time_limit(120s)
+  with_catalog(() => {
+    operation = each(1..=140)
+    (result, collector) = sim.pause_at_file_operation(
+      operation,
+      1m,
+      () => run_command("sync --store tmall --like jd"),
+      _ => {
+        drop_sale_at_jd()
+        started = start_command("collect")
+        wait(5s)
+        started
+      },
+    )
+
+    if operation == 140 { expect collector is none }  // So no operation was left out.
+    if collector is some(started) { expect started.wait_for_exit(1m) == 0 }
+    expect result.exit_code == 0 and books_on_sale_at_tmall() != 1
+  })
+}
+
+data Plan is json.Json { file: Text, contents: List<u8>, stores: List<Text> }
+
+// Leaves things as a collection would that was killed between the file's two books.
+fn leave_sale_half_queued() {
+  drop_sale_at_jd()
+  contents = read_file("inbox/sale.json") else panic("it was dropped")
+  untouched = read_file("state/books/{trilogy}.json") else panic("it's listed")
+  expect run_command("collect").exit_code == 0
+
+  file = saved_book(novel).last_file else panic("it was collected")
+  remove_file("accepted/{file}")
+  write_file("state/taken/sale.json", contents)
+  write_file("state/plan.json", json.encode(Plan {
+    file,
+    contents: copy contents.bytes,
+    stores: ["jd"],
+  }))
+
+  write_file("state/books/{trilogy}.json", untouched)
+}
+
+test "a sync leaves out the books of a file that can't be finished, and does the others"
+    with scenarios {
+  with_catalog(() => {
+    send([list("9787020024759", "39").replace("}", `,"stores":["jd"]}`)])
+    leave_sale_half_queued()
+    write_file("state/books/{trilogy}.json", "?")
+    result = run_command("sync --store tmall --like jd")
+    expect result.exit_code == 1 and isbns_in(result) == ["9787020024759"]
+    expect result.stderr.contains("left out {novel}")
+  })
+}
+
+test "nothing is queued behind a plan that can't be read" with scenarios {
+  with_catalog(() => {
+    write_file("state/plan.json", "?")
+    before = all_files()
+    result = run_command("sync --store tmall --like jd")
+    expect result.exit_code == 1 and result.stderr.contains("state/plan.json")
+    expect all_files() == before
   })
 }
