@@ -63,8 +63,8 @@ None.
   it's back, and then it too needs a sync for the books that were first listed meanwhile.
 - A watcher notices an edit of stores.json, and pauses while that's invalid. After a file is refused,
   it leaves the inbox for 10 seconds.
-- One run collects or syncs at a time, and a dry run counts as one. `collect`, `send` and `sync` wait
-  their turn, but a watcher goes on delivering.
+- One run collects or syncs at a time, and none does during a dry run. `collect`, `send` and `sync`
+  wait their turn, but a watcher goes on delivering.
 - One sender shares its time about equally among the stores that have something pending.
 - Each listing or withdrawal that a sync queues takes the next revision, and from then on is treated
   as an editor's. A sync has no date, so it makes no file out of date.

@@ -8,7 +8,7 @@ import io
 import json { Json }
 import sha256
 import system
-import ./books
+import ./books { Book }
 import ./change_files { ChangeFile, Invalid, Isbn }
 import ./folder
 import ./inbox
@@ -18,6 +18,10 @@ import ./stores { StoreName }
 data Plan { file: Text, contents: List<u8>, stores: List<StoreName> }
 
 Plan is Json { is_saved = true }
+
+// A file that a run has begun to queue and not finished, so that only some of its books may have
+// it.
+pub type Unfinished { plan: Plan, changes: ChangeFile }
 
 // The digests that the names in accepted/ end in. That folder only grows, so it's listed once in a
 // collection, and not at all unless there's a file to judge.
@@ -37,7 +41,19 @@ pub fn collect(stores: [StoreName], wait: Duration) -> Bool {
 // Keeps other runs from collecting or syncing, until it's dropped.
 pub fn lock(wait: Duration) -> io.Lock { io.lock(lock_path, wait) }
 
-// Collects for a caller that has taken that lock.
+// Returns what `look` finds while no run is collecting. It creates nothing, not even the lock.
+pub fn between_collections<R: Owned, E>(look: fn() -> R fails E) -> R {
+  if not io.exists(lock_path) {
+    found = look()
+    if not io.exists(lock_path) { return found }  // Otherwise the first collection has just begun.
+  }
+
+  file = io.open(lock_path)
+  file.lock(shared: true)
+  look()
+}
+
+// Collects for a caller that has called `lock`.
 pub fn collect_holding(_lock: io.Lock, stores: [StoreName]) -> Bool {
   if unfinished_plan() is some(plan) { carry_out(plan) }
 
@@ -199,10 +215,21 @@ fn Plan.changes(self) -> ChangeFile {
   change_files.parse(@contents) catch e { fail damaged_plan(e.reason) }
 }
 
-// The books of the file that a run has begun to queue and not finished, if there is one.
-pub fn unfinished_books() -> Set<Isbn> {
-  plan = unfinished_plan() else return Set()
-  Set.of(plan.changes().edits.keys())
+pub fn unfinished_file() -> Unfinished? {
+  plan = try unfinished_plan()
+  Unfinished { changes: plan.changes(), plan }
+}
+
+pub fn Unfinished.books(self) -> List<Isbn> { @changes.edits.keys() }
+
+pub fn Unfinished.has(self, isbn: Isbn) -> Bool { @changes.edits.has(isbn) }
+
+// Returns a book as it will be once the file has been finished.
+pub fn Unfinished.applied_to(self, isbn: Isbn, book: Book) -> Book {
+  edits = @changes.edits.get(isbn) else return book
+  book.with_edits(@plan.file, @changes.date, edits, @plan.stores) catch refusal {
+    fail damaged_plan("{isbn}: {refusal}")
+  }
 }
 
 fn carry_out(plan: Plan) {

@@ -48,8 +48,9 @@ data Sync {
   store: StoreName,         // the store to bring up to date
   like: StoreName?,         // give it the books that it never had, as they are at this store
   all: Bool,                // list every book again, for a store that has lost them
-  only: List<TypedIsbn>,    // only this book, and any others that are named like it
-  except: List<TypedIsbn>,  // leave this book out
+  only: List<TypedIsbn>,    // only this book (may be repeated)
+  except: List<TypedIsbn>,  // leave this book out (may be repeated)
+  dry_run: Bool,            // print what would be queued, and change nothing
 } where like != store, "a store can't be like itself"
 
 Sync is cli.Cli {
@@ -84,7 +85,7 @@ fn Command.named_stores(self) -> List<StoreName> {
 
 // Returns false if some of the work wasn't done.
 fn run(command: Command, stores: Stores) -> Bool {
-  if command is not :status(_) { folder.create() }
+  if command is not :status(_) | :sync(Sync { dry_run: true, .. }) { folder.create() }
   match command {
     :collect => intake.collect(stores.keys(), wait: forever)
     :send(filter) => until_signal(() => sender.send_once(stores, filter.store))
@@ -93,6 +94,7 @@ fn run(command: Command, stores: Stores) -> Bool {
       true
     })
     :status(filter) => status.print(filter.store)
+    :sync(options) if options.dry_run => syncs.dry_run(options.request())
     :sync(options) => syncs.run(options.request(), stores.keys())
   }
 }

@@ -17,10 +17,20 @@ pub data Request {
   except: Set<Isbn>,
 }
 
-// `is_complete` is false if a file was refused, or a book had to be left out.
-type Report { rows: List<List<Text>> = [], is_complete: Bool = true }
+type Row = List<Text>
 
-const heading: List<Text> = ["ISBN", "TITLE", "WHY", "CHANGE"]
+// `is_complete` is false if a file was refused, or a book had to be left out.
+type Report { rows: List<Row> = [], is_complete: Bool = true }
+
+data PartlyCollected { isbn: Isbn }
+
+PartlyCollected is Shown {
+  fn text(self) -> LogLine {
+    "left out {@isbn}: a file that changes it is still being collected"
+  }
+}
+
+const heading: Row = ["ISBN", "TITLE", "WHY", "CHANGE"]
 
 // Collects, and then queues what the store is missing. Returns false if some of that wasn't done.
 pub fn run(request: Request, stores: [StoreName]) -> Bool {
@@ -29,11 +39,17 @@ pub fn run(request: Request, stores: [StoreName]) -> Bool {
   report.is_complete
 }
 
+// Prints what would be queued as things stand. Returns false if a book had to be left out.
+pub fn dry_run(request: Request) -> Bool {
+  report = intake.between_collections(() => preview(request))
+  report.print("books to queue")
+  report.is_complete
+}
+
 fn queue(request: Request, stores: [StoreName]) -> Report {
   // It's held to the end, so that no file is collected between one book and the next.
   lock = intake.lock(forever)
-  var report = Report {}
-  report.is_complete = intake.collect_holding(lock, stores) catch e {
+  is_collected = intake.collect_holding(lock, stores) catch e {
     Log.line("can't collect: {e}")
     false
   }
@@ -41,16 +57,33 @@ fn queue(request: Request, stores: [StoreName]) -> Report {
   // A file whose refusal wasn't on the disk would be judged again, against what this has queued.
   io.sync("refused")
 
-  unfinished = intake.unfinished_books()
-  for isbn in folder.list_books() {
-    if not request.covers(isbn) { continue }
-    if unfinished.has(isbn) {
-      Log.line("left out {isbn}: a file that changes it is still being collected")
-      report.is_complete = false
-      continue
-    }
+  unfinished = intake.unfinished_file()
+  report = request.visit(folder.list_books(), isbn => {
+    if unfinished?.has(isbn) == true { fail PartlyCollected { isbn } }
+    queue_book(request, isbn)
+  })
 
-    row = queue_book(request, isbn) catch e {
+  io.sync("state/books")  // A sync that was killed may have replaced a book without this.
+  Report { ..report, is_complete: report.is_complete and is_collected }
+}
+
+fn preview(request: Request) -> Report {
+  // Some books may have this file's changes already, so the others are read as if they had too.
+  unfinished = intake.unfinished_file()
+  isbns = Set.of(folder.list_books() + (unfinished?.books() else [])).keys().sorted()
+  request.visit(isbns, isbn => {
+    var book = folder.load_book(isbn)
+    if unfinished is some(file) { book = file.applied_to(isbn, book) }
+    request.apply(isbn, edit book)
+  })
+}
+
+// Gathers the rows of the books that the request covers. One that fails doesn't stop the others.
+fn Request.visit<E: Shown>(self, isbns: [Isbn], row_for: fn(Isbn) -> Row? fails E) -> Report {
+  var report = Report {}
+  for isbn in isbns {
+    if not @covers(isbn) { continue }
+    row = row_for(isbn) catch e {
       Log.line("{e}")
       report.is_complete = false
       continue
@@ -59,12 +92,11 @@ fn queue(request: Request, stores: [StoreName]) -> Report {
     if row is some(cells) { report.rows.push(cells) }
   }
 
-  io.sync("state/books")  // A sync that was killed may have replaced a book without this.
   report
 }
 
 // Returns the book's row of the table, or none if the store isn't missing it.
-fn queue_book(request: Request, isbn: Isbn) -> List<Text>? {
+fn queue_book(request: Request, isbn: Isbn) -> Row? {
   // Most books need nothing, and reading one is much quicker than updating it.
   var seen = folder.load_book(isbn)
   if request.apply(isbn, edit seen) is none { return none }
@@ -78,13 +110,13 @@ fn Request.covers(self, isbn: Isbn) -> Bool {
 }
 
 // Syncs a book, and returns its row if anything was queued. That's then all that is waiting.
-fn Request.apply(self, isbn: Isbn, edit book: Book) -> List<Text>? {
+fn Request.apply(self, isbn: Isbn, edit book: Book) -> Row? {
   why = try book.sync(@store, @like, @is_all)
   pair = book.pairs[@store]
   [isbn, pair.wanted?.title else status.title(pair), why.name, status.waiting(pair)]
 }
 
 fn Report.print(self, label: Str) {
-  rows: List<List<Text>> = [heading]
+  rows: List<Row> = [heading]
   io.with_stdout(add => add("{unicode.format_table(rows + @rows, [])}{label}: {@rows.size}\n"))
 }

@@ -9,6 +9,7 @@ import server/scenarios {
 import ./helpers { drop, files_in, list, novel, price, saved_book, stores_json, trilogy, withdraw }
 import ./main as outbox
 
+const satire = "9787020024759"
 const heading_alone = "ISBN  TITLE  WHY  CHANGE\n"
 
 port Shops {
@@ -51,6 +52,8 @@ fn send(changes: [Text]) {
   _ = run_command("send")
 }
 
+fn only_at(store: Str, change: Str) -> Text { change.replace("}", ",\"stores\":[\"{store}\"]}") }
+
 // Two books are on sale at dangdang and jd, and then tmall is added.
 fn with_catalog(scene: fn()) {
   scenarios.run(outbox.main, autostart: false, other_programs: _ => store_command(), () => {
@@ -80,7 +83,7 @@ test "the options combine, each row has the queued title, and nothing is sent" w
   with_catalog(() => {
     Shops.is_jd_suspended = true
     send([list(trilogy, "79").replace("红楼梦", "三体")])
-    drop("new.json", [list("9787020024759", "39").replace("}", `,"stores":["dangdang"]}`)])
+    drop("new.json", [only_at("dangdang", list(satire, "39"))])
     Shops.is_jd_suspended = false
     command = "sync --store jd --like dangdang --all"
     expect run_command(command).stdout == """
@@ -102,8 +105,8 @@ test "the options combine, each row has the queued title, and nothing is sent" w
 test "a withdrawal has the title that the status shows, which may be none" with scenarios {
   with_catalog(() => {
     Shops.is_jd_suspended = true
-    send([list("9787020024759", "39")])
-    send([withdraw(novel), withdraw("9787020024759")])
+    send([list(satire, "39")])
+    send([withdraw(novel), withdraw(satire)])
     expect run_command("sync --store jd").stdout == """
       ISBN           TITLE   WHY       CHANGE
       9787020002207  红楼梦  rejected  withdraw
@@ -123,7 +126,7 @@ test "--only and --except may be repeated and have hyphens, and --except wins" w
       ("--except {novel} --except {trilogy}", []),
       ("--except {novel} --only {novel} --only {trilogy}", [trilogy]),
       ("--only {novel} --except {novel}", []),
-      ("--only 9787020024759", []),
+      ("--only {satire}", []),
     )
     result = run_command("sync --store tmall --like jd {options}")
     expect result.exit_code == 0 and isbns_in(result) == queued
@@ -155,7 +158,7 @@ test "a wrong option collects and queues nothing" with scenarios {
 
 test "a refused file or trouble with the inbox doesn't stop the sync" with scenarios {
   with_catalog(() => {
-    drop("early.json", [price("9787020024759", "35")])
+    drop("early.json", [price(satire, "35")])
     if each(false, true) { main_host().edit_disk(disk => disk.denied.push("accepted")) }
     result = run_command("sync --store tmall --like jd")
     expect result.exit_code == 1 and isbns_in(result) == [novel, trilogy]
@@ -170,7 +173,7 @@ test "a damaged or unreadable book is reported, and the others are still done" w
       write_file("state/books/{novel}.json", "?")
     }
 
-    result = run_command("sync --store tmall --like jd")
+    result = run_command("sync --store tmall --like jd {each("", "--dry-run")}")
     expect result.exit_code == 1 and result.stderr.contains(novel) and isbns_in(result) == [trilogy]
     expect run_command("sync --store tmall --like jd --except {novel}").exit_code == 0
   })
@@ -220,8 +223,16 @@ test "two syncs and two senders at once deliver what's missing once" with scenar
 
 // If a sync like jd saw part of this, it would give tmall one old price and one new.
 fn drop_sale_at_jd() {
-  changes = [novel, trilogy].map(isbn => price(isbn, "10").replace("}", `,"stores":["jd"]}`))
+  changes = [novel, trilogy].map(isbn => only_at("jd", price(isbn, "10")))
   drop("sale.json", changes, age)
+}
+
+// It may have to wait for its turn, so it's left running.
+fn start_collecting_sale() -> scenarios.HostProcess {
+  drop_sale_at_jd()
+  collector = start_command("collect")
+  wait(5s)
+  collector
 }
 
 fn books_on_sale_at_tmall() -> Int {
@@ -259,12 +270,7 @@ test "wherever a sync is suspended, a file that's collected meanwhile isn't seen
       operation,
       1m,
       () => run_command("sync --store tmall --like jd"),
-      _ => {
-        drop_sale_at_jd()
-        started = start_command("collect")
-        wait(5s)
-        started
-      },
+      _ => start_collecting_sale(),
     )
 
     if operation == 140 { expect collector is none }  // So no operation was left out.
@@ -297,11 +303,11 @@ fn leave_sale_half_queued() {
 test "a sync leaves out the books of a file that can't be finished, and does the others"
     with scenarios {
   with_catalog(() => {
-    send([list("9787020024759", "39").replace("}", `,"stores":["jd"]}`)])
+    send([only_at("jd", list(satire, "39"))])
     leave_sale_half_queued()
     write_file("state/books/{trilogy}.json", "?")
     result = run_command("sync --store tmall --like jd")
-    expect result.exit_code == 1 and isbns_in(result) == ["9787020024759"]
+    expect result.exit_code == 1 and isbns_in(result) == [satire]
     expect result.stderr.contains("left out {novel}")
   })
 }
@@ -310,8 +316,61 @@ test "nothing is queued behind a plan that can't be read" with scenarios {
   with_catalog(() => {
     write_file("state/plan.json", "?")
     before = all_files()
-    result = run_command("sync --store tmall --like jd")
+    result = run_command("sync --store tmall --like jd {each("", "--dry-run")}")
     expect result.exit_code == 1 and result.stderr.contains("state/plan.json")
     expect all_files() == before
+  })
+}
+
+test "a dry run prints what a sync then queues, and collects and changes nothing" with scenarios {
+  with_catalog(() => {
+    suspend_and_restore_jd()
+    drop_sale_at_jd()
+    before = all_files()
+    dry = run_command("sync --store jd --dry-run")
+    expect all_files() == before and dry.exit_code == 0 and isbns_in(dry) == [novel, trilogy]
+
+    remove_file("inbox/sale.json")
+    expect run_command("sync --store jd").stdout == dry.stdout.replace("to queue: 2", "queued: 2")
+  })
+}
+
+test "a dry run counts all of a file that's half queued, and doesn't finish it" with scenarios {
+  with_catalog(() => {
+    leave_sale_half_queued()
+    before = all_files()
+    result = run_command("sync --store tmall --like jd --dry-run")
+    expect result.exit_code == 0 and result.stdout.count("¥10.00") == 2 and all_files() == before
+  })
+}
+
+test "whatever stopped a collection, a dry run sees all of its file or none" with scenarios {
+  set_time_limit(120s)
+  with_catalog(() => {
+    new_book = only_at("jd", list(satire, "10"))
+    drop("sale.json", [price(novel, "10"), price(trilogy, "10"), new_book], age)
+    _ = simulate(() => run_command("collect"))
+    result = run_command("sync --store tmall --like jd --dry-run")
+    expect result.exit_code == 0
+    expect result.stdout.count("¥10.00") is 0 | 3 and isbns_in(result).is_sorted()
+  })
+}
+
+// With no earlier collection, there's no lock yet for the dry run to take.
+test "wherever a dry run is suspended, a file that's collected meanwhile isn't seen in part"
+    with scenarios {
+  set_time_limit(120s)
+  with_catalog(() => {
+    if each(false, true) { remove_file("state/intake.lock") }
+    operation = each(1..=50)
+    (result, collector) = sim.pause_at_file_operation(
+      operation,
+      1m,
+      () => run_command("sync --store tmall --like jd --dry-run"),
+      _ => start_collecting_sale(),
+    )
+
+    if operation == 50 { expect collector is none }  // So no operation was left out.
+    expect result.exit_code == 0 and result.stdout.count("¥10.00") != 1
   })
 }
