@@ -4,7 +4,7 @@
 import io
 import json
 import server/scenarios { run_command, wait, write_file }
-import ./helpers { drop, files_in, novel, trilogy }
+import ./helpers { drop, files_in, novel, saved_book, trilogy }
 import ./main as outbox
 
 table Shop | accepts: Str {
@@ -30,7 +30,9 @@ type Wishes = List<Wish> where 1 <= it.size <= 2
 
 data Answers { to_withdrawals: Answer = :confirm, to_others: Answer = :confirm }
 
-type Step = drop(Wishes) | send(Shop, Answers) | remove_or_restore(Shop)
+data SyncOptions { like: Shop? = none, is_all: Bool = false, skips_trilogy: Bool = false }
+
+type Step = drop(Wishes) | send(Shop, Answers) | remove_or_restore(Shop) | sync(Shop, SyncOptions)
 type Steps = List<Step> where it.size <= 16
 
 data Record { title: Text, author: Text, price: Text }
@@ -57,6 +59,8 @@ shared type FakeStores {
   confirmed: Map<Place, Record?> = Map(),
   has_rejected: Map<Place, Bool> = Map(),
   rejected_withdrawals: Set<(Place, Int)> = Set(),
+  // Where a withdrawal has been rejected, and nothing confirmed since.
+  still_to_withdraw: Set<Place> = Set(),
   unanswered: Map<Place, Text> = Map(),
   revisions: Map<Place, Int> = Map(),
   newest_price: Map<Place, F64> = Map(),
@@ -104,6 +108,8 @@ FakeStores is Stores {
     if answer is :confirm { @confirmed[place] = record }
     if answer is :confirm and record is none { @attempted.swap_remove(place) }
     if answer is :reject and record is none { @rejected_withdrawals.add((place, line.revision)) }
+    if answer is :reject and record is none { @still_to_withdraw.add(place) }
+    if answer is :confirm { @still_to_withdraw.swap_remove(place) }
     if answer is :confirm | :reject {
       @has_rejected[place] = answer is :reject
     } else {
@@ -131,6 +137,8 @@ type Model {
   wanted: Map<Place, Record?> = Map(),
   revisions: Map<Place, Int> = Map(),
   last_withdrawal: Map<Place, Withdrawal> = Map(),
+  // The revision of the last whole listing.
+  last_listing: Map<Place, Int> = Map(),
   in_use: List<Shop> = Shop.all,
   changes: Int = 0,
 }
@@ -178,6 +186,7 @@ fn Model.make(edit self, wish: Wish, number: Int) -> Bool {
 
     count += 1
     @revisions.increment(place)
+    if wish.action is :list { @last_listing[place] = @revisions[place] }
     if wish.action is :withdraw {
       @last_withdrawal[place] = Withdrawal { number, revision: @revisions[place] }
     }
@@ -190,6 +199,67 @@ fn Model.make(edit self, wish: Wish, number: Int) -> Bool {
   }
 
   count > 0
+}
+
+// Returns the words of the row that a sync prints for a book, or none if it queues nothing.
+fn Model.sync_book(edit self, place: Place, options: SyncOptions) -> Text? {
+  last_sent = Stores.revisions.get(place) else 0
+  var latest = record_at(@wanted, place), words = List<Text>()
+  why = if not @wanted.has(place) {
+    other = try options.like
+    latest = try record_at(@wanted, Place { ..place, store: other.name })
+    "new"
+  } else if Stores.has_rejected.get(place) == true
+      and not Stores.unanswered.has(place)
+      and last_sent == @revisions[place] {
+    if latest is none or Stores.still_to_withdraw.has(place) { words.push("withdraw") }
+    "rejected"
+  } else if options.is_all and latest is not none and @last_listing[place] <= last_sent {
+    "again"
+  } else {
+    return none
+  }
+
+  if latest is some(record) { words.push("list at ¥{record.price}") }
+  @wanted[place] = latest
+  @revisions.get_or_insert(place, 0) += words.size
+  if latest is not none { @last_listing[place] = @revisions[place] }
+  title = (latest else record_at(Stores.confirmed, place))?.title else "-"
+  "{place.isbn} {title} {why} {words.join(", then ")}"
+}
+
+fn Model.sync(edit self, shop: Shop, options: SyncOptions) {
+  var command = "sync --store {shop.name}"
+  if options.like is some(other) { command += " --like {other.name}" }
+  if options.is_all { command += " --all" }
+  if options.skips_trilogy { command += " --except {trilogy}" }
+
+  is_like_valid = options.like.map(other => other != shop and @in_use.has(other)) else true
+  if not @in_use.has(shop) or not is_like_valid {
+    expect run_command(command).exit_code == 2
+    return
+  }
+
+  var rows = List<Text>()
+  for isbn in [novel, trilogy] {
+    if isbn == trilogy and options.skips_trilogy { continue }
+    if @sync_book(Place { isbn, store: shop.name }, options) is some(row) { rows.push(row) }
+  }
+
+  expect printed_by("{command} --dry-run") == rows + ["books to queue: {rows.size}"]
+  expect printed_by(command) == rows + ["books queued: {rows.size}"]
+
+  // Rule 12: repeating it changes nothing.
+  books = [saved_book(novel), saved_book(trilogy)]
+  expect printed_by(command) == ["books queued: 0"]
+  expect [saved_book(novel), saved_book(trilogy)] == books
+}
+
+// Returns the lines below a sync's heading, without their padding.
+fn printed_by(command: Str) -> List<Text> {
+  result = run_command(command)
+  expect result.exit_code == 0
+  result.stdout.lines()[1..].map(line => line.words().list().join(" "))
 }
 
 fn Model.write_stores(self) {
@@ -226,6 +296,7 @@ fn Model.play(edit self, step: Step) {
       if @in_use.has(shop) { @in_use.retain(other => other != shop) } else { @in_use.push(shop) }
       @write_stores()
     }
+    :sync(shop, options) => @sync(shop, options)
   }
 }
 
@@ -279,6 +350,12 @@ fn check_steps(steps: [Step]) {
         expect Stores.rejected_withdrawals.has((place, withdrawal.revision))
       }
     }
+
+    // Rule 11: a sync makes up for every rejection, and for a store that has lost its listings.
+    Stores.shown.retain((place, _) => place.store != "jd")
+    for shop in Shop.all { model.sync(shop, SyncOptions { is_all: shop is :jd }) }
+    expect run_command("send").exit_code == 0
+    for place, record in model.wanted { expect record_at(Stores.shown, place) == record }
   })
 }
 
@@ -310,6 +387,26 @@ test "the outbox agrees with the model as one pair's changes pile up" (rounds: R
     }
 
     steps.push(:send(shop, answers))
+  }
+
+  check_steps(steps)
+}
+
+type SyncedRounds = List<(Actions, Bool, Answers)> where it.size <= 4
+
+test "the outbox agrees with the model as syncs come between one pair's changes" (
+  rounds: SyncedRounds,
+  shop: Shop,
+) with scenarios {
+  set_time_limit(120s)
+  var steps: List<Step> = [:drop([Wish { action: :list, is_novel: true, shops: [shop] }])]
+  for (actions, is_all, answers) in rounds {
+    steps.extend([:send(shop, answers), :sync(shop, SyncOptions { is_all })])
+    for action in actions {
+      steps.push(:drop([Wish { action, is_novel: true, shops: [shop] }]))
+    }
+
+    steps.extend([:sync(shop, SyncOptions { is_all }), :send(shop, answers)])
   }
 
   check_steps(steps)
