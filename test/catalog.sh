@@ -1,5 +1,6 @@
 #!/bin/sh
-# One file lists 1,000 books at 20 stores, and three senders deliver one store's share.
+# One file lists 1,000 books at 20 stores, and three senders deliver one store's share. Then a store
+# is added, and gets them all by a sync.
 set -eu
 
 python3 - <<'END'
@@ -29,3 +30,8 @@ test "$(sort -u arrived | wc -l)" = 1000
 "$PROGRAM" status > table
 test "$(grep -c 'store7  *¥59.70' table)" = 1000
 test "$(grep -c 'list at ¥59.70' table)" = 19000
+
+sed -i 's/"store0"/"added"/' stores.json
+test "$("$PROGRAM" sync --store added --like store7 --dry-run | tail -1)" = 'books to queue: 1000'
+test "$("$PROGRAM" sync --store added --like store7 | grep -c 'new  list at ¥59.70')" = 1000
+test "$("$PROGRAM" status --store added | grep -c 'list at ¥59.70')" = 1000
