@@ -1,8 +1,8 @@
 // Carries the rules in histories.stet over to a whole Book, with any number of stores.
 //
-// A BookHistory plays any files, attempts and answers against a real Book. It watches one store,
-// which may be any, and plays what that store should see against a History. The program doesn't
-// use this module.
+// A BookHistory plays any files, syncs, attempts and answers against a real Book. It watches one
+// store, which may be any, and plays what that store should see against a History. The program
+// doesn't use this module.
 import ./books { Book, Outcome }
 import ./change_files { Edit }
 import ./histories { History }
@@ -13,6 +13,7 @@ import ./stores { StoreName }
 pub type Event =
   // The list of stores may be different for each file.
   | file(name: Text, date: Moment, edits: List<Edit>, stores: List<StoreName>)
+  | sync(store: StoreName, like: StoreName?, is_all: Bool)
   | attempt(store: StoreName, accepts: Accepts, is_carried_out: Bool)
   | answer(store: StoreName, outcome: Outcome, now: Moment)
 
@@ -31,6 +32,7 @@ pub fn BookHistory.new(watched: StoreName) -> BookHistory {
 pub fn BookHistory.play(edit self, event: Event) {
   match event {
     :file(name, date, edits, stores) => @collect(name, date, edits, stores)
+    :sync(store, like, is_all) => @sync(store, like, is_all)
     :attempt(store, accepts, is_carried_out) => _ = @attempt(store, accepts, is_carried_out)
     :answer(store, outcome, now) => @answer(store, outcome, now)
   }
@@ -58,6 +60,19 @@ fn BookHistory.collect(edit self, name: Str, date: Moment, edits: [Edit], stores
 
   @book = book
   @history = history
+}
+
+fn BookHistory.sync(edit self, store: StoreName, like: StoreName?, is_all: Bool) {
+  // To a store that has never had the book, the other's latest record is like an editor's listing.
+  if store == @watched and @history.edits.size > 0 {
+    @history.play(:sync(is_all))
+  } else if store == @watched
+      and like is some(other)
+      and @book.pairs.get(other)?.wanted is some(listing) {
+    @history.play(:edit_listing(:list(listing)))
+  }
+
+  _ = @book.sync(store, like, is_all)
 }
 
 fn BookHistory.attempt(

@@ -2,7 +2,7 @@
 import json { Json }
 import ./change_files { Edit }
 import ./listings { Change, after }
-import ./pairs { Accepts, Delivery, Pair, Rejection, Why }
+import ./pairs { Accepts, Delivery, Pair, Rejection, Why, why_missing }
 import ./routing { can_take, is_for, is_possible, queued }
 import ./stores { StoreName }
 
@@ -226,9 +226,43 @@ fn Book.add(edit self, store: StoreName, change: Change) {
   if not pair.add(change) { fail Refusal.not_listed_at(store) }
 }
 
+spec fn is_missing(book: Book, store: StoreName, like: StoreName?, is_all: Bool) -> Bool {
+  if book.pairs.get(store) is some(pair) {
+    why_missing(pair, is_all) is not none
+  } else {
+    like is some(other) and book.pairs.get(other)?.wanted is not none
+  }
+}
+
 // Queues what the store is missing, and returns why, or none if it's missing nothing. A store that
 // has never had the book gets it only if it's listed at the store `like`.
 pub fn Book.sync(edit self, store: StoreName, like: StoreName?, is_all: Bool) -> Why? {
+  // A store that has a row keeps what the editors asked for. One that has none gets the other's.
+  claim if (old @pairs).get(store) is some(was) {
+    @pairs.get(store)?.wanted == was.wanted and result != :new
+  } else if like is some(other) and (old @pairs).get(other)?.wanted is some(listing) {
+    result == :new and @pairs.get(store) == Pair.new().with_change(:list(listing))
+  } else {
+    result is none
+  }
+
+  // It queues a book just if that's missing, and then it isn't. So repeating it changes nothing.
+  claim (result is not none) == is_missing(old self, store, like, is_all)
+  claim not is_missing(self, store, like, is_all)
+  claim if result is none { self == old self }
+
+  // The harms. A withdrawn book isn't put back on sale, no other store's queue changes, and no file
+  // becomes out of date.
+  claim if (old @pairs).get(store) is some(was) and was.wanted is none {
+    @pairs[store].waiting is none | some(:withdraw)
+  }
+
+  claim every other: StoreName {
+    other == store or @pairs.get(other) == (old @pairs).get(other)
+  }
+
+  claim @date == old @date and @last_file == old @last_file and @attempts == old @attempts
+
   if edit @pairs.get(store) is some(pair) { return pair.sync(is_all) }
 
   listing = try @pairs.get(try like)?.wanted

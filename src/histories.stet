@@ -1,5 +1,5 @@
-// The spec's three rules, and rules 4, 7 and 8 of NOTES.md, proved for every history of one book at
-// one store. book_histories.stet carries them over to a whole Book.
+// The spec's three rules, and rules 4, 7, 8 and 11 of NOTES.md, proved for every history of one
+// book at one store. book_histories.stet carries them over to a whole Book.
 //
 // A History plays any events against a real Pair and a model of a store. Its claims hold after each
 // event, however many there are. The program doesn't use this module.
@@ -8,6 +8,7 @@ import ./pairs { Accepts, Delivery, Pair }
 
 pub type Event =
   | edit_listing(Change)
+  | sync(is_all: Bool)
   // A sender runs the command. Whether the store carries it out isn't known until it answers.
   | attempt(accepts: Accepts, is_carried_out: Bool)
   | confirmation
@@ -15,9 +16,9 @@ pub type Event =
 
 pub type History {
   pub readonly pair: Pair = Pair.new(),
-  // The editors' changes, oldest first.
+  // The editors' changes, and those that syncs have repeated, oldest first.
   pub readonly edits: List<Change> = [],
-  // What a store would show if it had been sent each of those.
+  // What a store would show if it had been sent each of the editors' changes.
   pub readonly one_by_one: Listing? = none,
   // Every attempt, oldest first.
   pub readonly sent: List<Delivery> = [],
@@ -37,8 +38,8 @@ pub type History {
   has_rejected_withdrawal: Bool = false,
   // The last attempt, if the store hasn't answered it.
   unanswered: Delivery? = none,
-  // These are revisions, or 0 for none: of the editors' last withdrawal, of the last one that the
-  // store rejected, and of the last whole record that it took.
+  // These are revisions, or 0 for none: of the last withdrawal that was queued, of the last one
+  // that the store rejected, and of the last whole record that it took.
   last_withdrawal: Size = 0,
   rejected_withdrawal: Size = 0,
   last_record: Size = 0,
@@ -55,6 +56,11 @@ pub type History {
       and price_in(delivery.change) == price_in(@edits[delivery.revision - 1])
   }
   claim every i in 1..@sent.size { @sent[i - 1].revision <= @sent[i].revision }
+
+  // A sync only repeats the editors' latest price, so it puts no older one among those edits.
+  claim if @one_by_one is some(listing) {
+    @edits.size > 0 and price_in(@edits[@edits.size - 1]) == listing.price
+  }
 
   // If a withdrawn book's listing was attempted, the withdrawal is still to be sent.
   claim if @needs_withdrawal and @one_by_one is none { @pair.waiting is some(:withdraw) }
@@ -76,7 +82,7 @@ pub type History {
   // No withdrawal is kept unless a listing has been attempted since the last that was confirmed.
   claim if is_withdrawal_waiting(@pair) or @unanswered?.change is some(:withdraw) { @may_be_listed }
 
-  // A withdrawal that waits before a listing has the revision of the editors' last one.
+  // A withdrawal that waits before a listing has the revision of the last that was queued.
   claim if @pair.withdraw_first is some(revision) { revision == @last_withdrawal }
 
   // What's recorded as confirmed or rejected is just what the store has said.
@@ -151,6 +157,15 @@ pub fn History.play(edit self, event: Event) {
       @edits.push(change)
       @one_by_one = carried_out(change, @one_by_one)
       if change is :withdraw { @last_withdrawal = @edits.size }
+    }
+    // It doesn't change `one_by_one`, so the claims still compare with what the editors asked for.
+    :sync(is_all) => if @pair.sync(is_all) is some(why) {
+      if @one_by_one is none or (why is :rejected and @has_rejected_withdrawal) {
+        @edits.push(:withdraw)
+        @last_withdrawal = @edits.size
+      }
+
+      if @one_by_one is some(listing) { @edits.push(:list(listing)) }
     }
     :attempt(accepts, is_carried_out) => if @pair.start(accepts) is some(delivery) {
       @sent.push(delivery)

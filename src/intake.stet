@@ -29,7 +29,7 @@ type Accepted { digests: Set<Text>? = none }
 
 const lock_path: Path = "state/intake.lock"
 const plan_path: Path = "state/plan.json"
-const books_path: Path = "state/books"
+pub const books_path: Path = "state/books"
 
 // Takes every file that's ready. Returns false if any was refused, or couldn't be moved. If
 // another run is still collecting after `wait`, the inbox is left to that one.

@@ -100,9 +100,39 @@ pub fn Pair.with_change(self, change: Change) -> Pair? {
   if pair.add(change) { pair } else { none }
 }
 
+// Why a sync has to queue a book that the store has a row for, or none if it mustn't.
+pub spec fn why_missing(pair: Pair, is_all: Bool) -> Why? {
+  if pair.rejected is not none and pair.in_flight is none and pair.waiting is none {
+    :rejected
+  } else if is_all and pair.wanted is not none and pair.waiting is not some(:list(_)) {
+    :again
+  } else {
+    none
+  }
+}
+
 // Queues again what the editors last asked for, if the store has rejected it. With `is_all`, any
 // listing is queued again. Returns none, and does nothing, if the store isn't missing anything.
 pub fn Pair.sync(edit self, is_all: Bool) -> Why? {
+  claim result == why_missing(old self, is_all) and why_missing(self, is_all) is none
+
+  // What's queued is the latest record, whole. Each listing or withdrawal takes a revision.
+  claim if result is none {
+    self == old self
+  } else if @wanted is some(listing) {
+    @waiting == :list(listing)
+      and if result is some(:rejected) and (old self).has_rejected_withdrawal() {
+        @withdraw_first == old @revision + 1 and @revision == old @revision + 2
+      } else {
+        @withdraw_first is none and @revision == old @revision + 1
+      }
+  } else {
+    @waiting == :withdraw and @revision == old @revision + 1
+  }
+
+  claim @wanted == old @wanted and @in_flight == old @in_flight
+  claim @confirmed == old @confirmed and @rejected == old @rejected
+
   latest = copy @wanted
   if @rejected is not none and not @is_pending() {
     if latest is none or @has_rejected_withdrawal() { _ = @add(:withdraw) }
@@ -166,7 +196,7 @@ pub fn Pair.reject(edit self, reason: Str) {
   claim @confirmed == old @confirmed
   claim @waiting == old @waiting and @withdraw_first == old @withdraw_first
 
-  delivery = @in_flight.take() else panic("a delivery is in flight")
   follows_withdrawal = @has_rejected_withdrawal()
+  delivery = @in_flight.take() else panic("a delivery is in flight")
   @rejected = Rejection { change: delivery.change, reason, follows_withdrawal }
 }

@@ -41,12 +41,29 @@ pub fn run(request: Request, stores: [StoreName]) -> Bool {
 
 // Prints what would be queued as things stand. Returns false if a book had to be left out.
 pub fn dry_run(request: Request) -> Bool {
+  claim never uses files except [files.read, io.File.lock]
+
   report = intake.between_collections(() => preview(request))
   report.print("books to queue")
   report.is_complete
 }
 
 fn queue(request: Request, stores: [StoreName]) -> Report {
+  // No book is changed before the lock is taken, or while a file that changes it is unfinished.
+  claim before queue_book(_, isbn) {
+    intake.lock returned _
+      and any intake.unfinished_file() returned file { file?.has(isbn) != true }
+  }
+
+  // Nor is one that the request leaves out.
+  claim before queue_book(_, isbn) {
+    not request.except.has(isbn) and (request.only.size == 0 or request.only.has(isbn))
+  }
+
+  // The books are on the disk before it ends.
+  claim after queue_book(_, _) returned _ { io.sync(intake.books_path) called }
+  claim if succeeds { io.sync(intake.books_path) returned _ }
+
   // It's held to the end, so that no file is collected between one book and the next.
   lock = intake.lock(forever)
   is_collected = intake.collect_holding(lock, stores) catch e {
@@ -63,7 +80,7 @@ fn queue(request: Request, stores: [StoreName]) -> Report {
     queue_book(request, isbn)
   })
 
-  io.sync("state/books")  // A sync that was killed may have replaced a book without this.
+  io.sync(intake.books_path)  // A sync that was killed may have replaced a book without this.
   Report { ..report, is_complete: report.is_complete and is_collected }
 }
 
