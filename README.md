@@ -41,10 +41,11 @@ ISBN           TITLE   STORE     CONFIRMED  IN FLIGHT  WAITING   REJECTED
 | `outbox send` | Collects, and tries everything that's pending once |
 | `outbox watch` | Keeps collecting and sending, and retries after 5 s, doubling up to 10 minutes |
 | `outbox status` | Prints the table, and the files that are waiting, being collected or refused |
+| `outbox sync --store NAME` | Collects, and queues what that store is missing. It sends nothing |
 
-The last three take `--store NAME`. The exit code is 1 if something was refused, was rejected or
-failed, and 2 for a wrong option or stores.json. After SIGTERM or Ctrl-C, a sender finishes its
-current delivery. Run all senders as one user on one machine, and keep the whole folder on one disk.
+`send`, `watch` and `status` take `--store NAME` too. The exit code is 1 if something was refused, was
+rejected or failed, and 2 for a wrong option or stores.json. After SIGTERM or Ctrl-C, a sender finishes
+its current delivery. Run all senders as one user on one machine, and keep the whole folder on one disk.
 Editors need to write to inbox/ and refused/, and shouldn't be able to write anything else.
 
 ## For editors
@@ -58,8 +59,8 @@ closed, but the outbox can only see that for a local file of its own user's, unl
 - `date` says when the changes were decided. The file waits in the inbox until then. It's refused if
   one of its books already has a change with a later date.
 - A file with the same bytes as one in accepted/ does nothing, whatever its name, and even if it's now
-  out of date. So going back to an earlier price takes a new date, and so does asking again for a
-  change that a store rejected. A copy of a refused file is judged afresh.
+  out of date. So going back to an earlier price takes a new date. Asking again for a change that a
+  store rejected takes a new date or a sync. A copy of a refused file is judged afresh.
 - Different files may share a date, and the one that's found last wins, or the last by name if they're
   found together. A copy that differs by even one byte is a different file, and can undo a correction
   of the same date. So give a correction a later date.
@@ -67,6 +68,31 @@ closed, but the outbox can only see that for a local file of its own user's, unl
 - Without `stores`, a listing goes to every store, and other changes go to those that have the book.
 - If a book is listed again while its withdrawal is waiting, the store gets both, and WAITING shows
   `withdraw, then list at ¥79.00`. The listing follows once the store confirms or rejects the withdrawal.
+
+## Bringing a store up to date
+
+`outbox sync --store NAME` queues books' latest records, which are what the editors last asked for,
+whether or not it was confirmed. Senders may be running, and it's safe to run again if it's killed.
+
+| WHY | Option | Which books | What's queued |
+|-|-|-|-|
+| `rejected` | none | Those with a rejection, and nothing in flight or waiting | The whole listing, or a withdrawal if it's withdrawn there. If the store rejected a withdrawal and has confirmed nothing since, that goes before the listing |
+| `new` | `--like OTHER` | Those that have no row for this store, and are listed at OTHER | OTHER's latest record, with its price |
+| `again` | `--all` | All others that are listed there, unless a whole listing is waiting | The whole listing, which absorbs a waiting price |
+
+```
+$ outbox sync --store jd --like dangdang
+ISBN           TITLE   WHY       CHANGE
+9787020002207  红楼梦  new       list at ¥49.00
+9787536692930  三体    rejected  withdraw, then list at ¥79.00
+books queued: 2
+```
+
+- `--only ISBN` limits it to some books, and `--except ISBN` leaves some out, such as OTHER's
+  exclusives. Both may be repeated and may have hyphens, and `--except` wins.
+- `--dry-run` prints what would be queued as things stand, and collects and changes nothing.
+- REJECTED stays in the status until the store confirms something.
+- The exit code is 1 if a file was refused or a book can't be read, and the other books are still done.
 
 ## Delivery commands
 
@@ -91,14 +117,16 @@ act on a request after the command has ended, pass it on, so that the store can 
 
 ## What's proved
 
-For each of a book's stores, after any sequence of files, attempts, lost answers and rejections
+For each of a book's stores, after any sequence of files, syncs, attempts, lost answers and rejections
 (src/histories.stet and src/book_histories.stet). This takes it as given that a store carries out
 what it confirms, and acts only while its command runs, and that a pair has one delivery at a time.
+So it's only tested that `sync --all` restores a store that has lost its listings.
 
 - When nothing is pending or rejected, the store shows what it would had every change been sent one
   by one, and that's what is recorded as confirmed.
 - Prices are sent in the order that they were queued, and a book's changes are queued in the order
-  of their dates. So a price never follows one with a later date.
+  of their dates. A sync repeats only the latest price, or starts a new row with the other store's.
+  So a price never follows one with a later date.
 - A listing and its withdrawal never cancel out once the listing has been attempted, and they do if
   nothing has ever been attempted there. A withdrawal is only sent if a listing has been attempted
   since the store last confirmed one.
@@ -113,6 +141,8 @@ The other proofs are each about one step, and not about a whole run:
 |-|-|-|
 | Queuing a file's changes to a book | Each store gets exactly the changes that are for it (src/routing.stet), once and in order. They're refused if they're out of date or impossible, and for no other reason | Reading the file, the order in which files are taken, and giving each book its own changes |
 | Taking a file | Before it's queued, its date has come, it isn't known to be open, it wasn't found among the accepted, and none of its books has refused its changes. Its plan is saved before any book changes, and is only removed after the books have been synced | Finding a copy among the accepted. That this takes it whole and once, under any names and through any crash, or keeps it with a reason |
+| Syncing a book | It's queued just when the table above says so, with that record and the next revisions. What the editors asked for at the store, what's in flight, the rejection, the book's date and the other stores' queues stay as they were. A withdrawn book isn't listed. Repeating it changes nothing | The row that's printed |
+| Syncing a store | A book is only synced after the collection's lock is taken, if the options cover it and it wasn't found in an unfinished file. The books' folder is flushed afterward. A dry run only reads and locks files | Reading the options, and that every book is reached. That a sync or a dry run never sees part of a file, and that a sync lasts through crashes |
 | Saving a book | What's written reads back as the same book | That it goes to that book's file, and lasts |
 | Starting a command | The pair's lock is taken first, and the command gets a copy of it. The book is saved first, with that delivery in flight. A store that accepts `records` never gets a price by itself, unless that was already in flight | That each pair has a lock of its own, which lasts until all the command's processes have ended. The line that the command gets |
 | Recording its ending | A delivery is only confirmed if its command exited with 0, and only rejected if it exited with 65. No other store's queue changes | The reason that's recorded. Time limits, and processes that are left running |
@@ -124,12 +154,12 @@ the operating system.
 
 ## How the rest is tested
 
-- src/model.tests runs the whole program on generated files, answers and changes to stores.json. It
-  compares what the stores get, and the table, with a plain model that combines nothing.
+- src/model.tests runs the whole program on generated files, syncs, answers and changes to
+  stores.json. It compares what the stores get, and the tables, with a plain model that combines nothing.
 - Simulations add kills, power cuts, a kill and then a power cut, failing disks, a file that's
-  replaced or comes due as it's taken, a run that's suspended, and several senders at once.
+  replaced or comes due as it's taken, a run that's suspended, and several senders and syncs at once.
 - The scripts in test/ use real processes. They kill senders during deliveries, to see that a pair
-  stays locked, and send a large catalog.
+  stays locked, and send and sync a large catalog.
 
 ## What's checked as it runs
 
