@@ -48,8 +48,8 @@ data Sync {
   store: StoreName,         // the store to bring up to date
   like: StoreName?,         // give it the books that it never had, as they are at this store
   all: Bool,                // list every book again, for a store that has lost them
-  only: List<TypedIsbn>,    // only this book (may be repeated)
-  except: List<TypedIsbn>,  // leave this book out (may be repeated)
+  only: List<TypedIsbn>,    // only this book
+  except: List<TypedIsbn>,  // leave this book out
   dry_run: Bool,            // print what would be queued, and change nothing
 } where like != store, "a store can't be like itself"
 
