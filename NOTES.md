@@ -1,7 +1,8 @@
 # Notes
 
 ## Open questions about the spec
-None.
+- Should a prune make the outbox forget a store that has left stores.json? For now it doesn't. A later
+  listing that names no stores is still queued for it, so its row comes back, and waits.
 
 ## Rules that must always hold
 1. Once a store has confirmed everything, it shows the listing that it would show had every change
@@ -23,6 +24,11 @@ None.
 12. Repeating a sync, with nothing collected or sent in between, changes nothing.
 13. A sync never sees part of a file, even after a crash. If it's killed, running it again finishes
     the job, and once it has ended a power cut loses none of it.
+14. A prune never removes or changes a row with anything confirmed, in flight, waiting or rejected.
+15. A second prune, with nothing done in between, removes nothing. If one is killed, running it again
+    finishes the job.
+16. A prune changes only which rows the status shows. Revisions go on rising, an older file is still
+    out of date, and the book still counts as withdrawn there, so rule 10 keeps a sync from listing it.
 
 ## Other rules
 - A file's stated date says what's older. Dates are compared for each book, whichever stores the
@@ -59,8 +65,9 @@ None.
   That process is killed. So a command that always starts a helper is repeated without end. Exit
   code 65 is a rejection even if the command leaves a process running.
 - A store that's added gets earlier books only by a sync or from the editors. One that's removed
-  keeps its rows, and changes to those books are still queued for it. Nothing is sent to it until
-  it's back, and then it too needs a sync for the books that were first listed meanwhile.
+  keeps its rows until they're pruned, and changes to those books are queued for it even after that.
+  Nothing is sent to it until it's back, and then it too needs a sync for the books that were first
+  listed meanwhile.
 - A watcher notices an edit of stores.json, and pauses while that's invalid. After a file is refused,
   it leaves the inbox for 10 seconds.
 - One run collects or syncs at a time, and none does during a dry run. `collect`, `send` and `sync`
@@ -76,3 +83,7 @@ None.
 - Trouble with the inbox doesn't stop a sync, which then exits with 1. If a file is partly queued and
   can't be finished, the sync leaves out that file's books, or all books if it can't tell which.
 - A dry run counts all of a file that a stopped run had begun to queue, since that can't be undone.
+- Only a listing brings a pruned row back, even one that's withdrawn before it's sent. A further
+  withdrawal is accepted, as it was before the prune, and the row stays away.
+- A prune waits for no collection or delivery. It judges each book as it's saved at that moment.
+- A prune that's killed may have removed rows that it didn't print. The next one prints only its own.
