@@ -270,6 +270,16 @@ pub fn Book.sync(edit self, store: StoreName, like: StoreName?, is_all: Bool) ->
   :new
 }
 
+// Removes the finished rows, at one store or at all, and returns their stores in order.
+pub fn Book.prune(edit self, only_store: StoreName?) -> List<StoreName> {
+  var removed = List<StoreName>()
+  for store in @pairs.keys() {
+    if (only_store else store) == store and @pairs[store].prune() { removed.push(store) }
+  }
+
+  removed.sorted()
+}
+
 // A sender touches nothing but its own pair, and nothing that decides whether a file is refused.
 spec fn is_only_progress(was: Book, now: Book, store: StoreName) -> Bool {
   now.date == was.date

@@ -132,3 +132,25 @@ test "a book isn't copied from a store that doesn't list it, or to one that has 
   var book = copy original
   expect book.sync(store, like, is_all: true) is none and book == original
 }
+
+test "a prune removes the finished rows that it's asked to, in the order of their stores" {
+  three: List<StoreName> = ["tmall", "jd", "dangdang"]
+  var book = Book.new()
+    .with_named(:list(novel), three, three)
+    .with_named(:withdraw, ["tmall", "dangdang"], three)
+  (only, removed) = each<(StoreName?, List<StoreName>)>(
+    (none, ["dangdang", "tmall"]),
+    ("tmall", ["tmall"]),
+    ("jd", []),
+    ("amazon", []),
+  )
+  expect book.prune(only) == removed and book.prune(only) == []
+  for store in three { expect book.pairs[store].is_pruned == removed.has(store) }
+}
+
+test "a pruned book still refuses an older file, and a sync doesn't put it back on sale" {
+  var book = Book.new().with_one(1, :list(novel)).with_one(5, :withdraw, "jd")
+  expect book.prune(none) == ["jd"]
+  expect book.with_one(4, :list(novel), "jd") fails Refusal.outdated(at(5))
+  expect book.sync("jd", like: "dangdang", is_all: true) is none and not book.is_pending("jd")
+}

@@ -35,6 +35,9 @@ pub type Pair {
   pub readonly withdraw_first: Size? = none,
   // It's kept until the store confirms a later delivery.
   pub readonly rejected: Rejection? = none,
+  // A pruned pair has no row in the status. It's kept so that its revisions go on rising, and so
+  // that a sync knows that the book was withdrawn here.
+  pub readonly is_pruned: Bool = false,
 }
   // What's pending takes the store to the wanted listing. Only a rejection can leave it short.
   claim if @rejected is none or @in_flight is not none {
@@ -44,8 +47,17 @@ pub type Pair {
   claim if @withdraw_first is not none { @waiting is some(:list(_)) }
   // A price is only sent by itself to a store that's known to have the listing.
   claim if @in_flight?.change is some(:price(_)) { @confirmed is not none and @rejected is none }
+  // Only a withdrawn book with nothing to show is ever left out of the status.
+  claim if @is_pruned {
+    @wanted is none
+      and @confirmed is none
+      and @in_flight is none
+      and @waiting is none
+      and @rejected is none
+  }
 
-pub Pair is Json
+// A build from before `is_pruned` can still read a book, unless one of its rows is pruned.
+pub Pair is Json { omits_defaults = true }
 
 fn leads_to(change: Change, wanted: Listing?) -> Bool {
   match change {
@@ -83,6 +95,7 @@ pub fn Pair.add(edit self, change: Change) -> Bool {
     :withdraw => @wanted = none
   }
 
+  if change is :list(_) { @is_pruned = false }
   if change is :withdraw {
     @withdraw_first = none
   } else if @waiting is some(:withdraw) {
@@ -143,6 +156,13 @@ pub fn Pair.sync(edit self, is_all: Bool) -> Why? {
   if not is_all or @waiting is some(:list(_)) { return none }
   _ = @add(:list(try latest))
   :again
+}
+
+// Removes the pair's row if it's finished. Returns false if it isn't, or was already removed.
+pub fn Pair.prune(edit self) -> Bool {
+  if @is_pruned or @wanted is not none or @is_pending() or @was_attempted() { return false }
+  @is_pruned = true
+  true
 }
 
 // Returns what to send next, which is in flight from then on.

@@ -253,3 +253,61 @@ test "what a sync queued combines with the editors' later changes" {
   pair.add_all([change])
   expect pair.drain(:fields) == [sent]
 }
+
+test "a row is pruned once, whether its withdrawal was confirmed or canceled its listing" {
+  var pair = each(listed(), Pair.new())
+  pair.add_all([:list(novel(49.00)), :withdraw])
+  _ = pair.drain(:fields)
+  expect not pair.is_pruned and pair.prune() and pair.is_pruned and not pair.prune()
+}
+
+test "a row isn't pruned until the store has confirmed its withdrawal" {
+  var pair = Pair.new()
+  pair.add_all([:list(novel(59.70))])
+  expect not pair.prune()
+  _ = pair.start(:fields)
+  expect not pair.prune()
+  if each(false, true) { pair.confirm() } else { pair.reject("too cheap") }
+  expect not pair.prune()
+
+  pair.add_all([:withdraw])
+  expect not pair.prune()
+  _ = pair.start(:fields)
+  expect not pair.prune()
+  pair.reject("orders are open")
+  expect not pair.prune() and not pair.is_pruned
+
+  pair.add_all([:withdraw])
+  expect pair.drain(:fields) == [:withdraw] and pair.prune()
+}
+
+fn pruned() -> Pair {
+  var pair = listed()
+  pair.add_all([:withdraw])
+  expect pair.drain(:fields) == [:withdraw] and pair.prune()
+  pair
+}
+
+test "only a listing brings a pruned row back, and its revisions go on rising" {
+  var pair = pruned()
+  pair.add_all([:withdraw])
+  expect not pair.add(:price(49.00)) and pair.sync(is_all: true) is none and pair.is_pruned
+
+  pair.add_all([:list(novel(65.00))])
+  expect not pair.is_pruned
+  expect pair.start(:fields) == Delivery { revision: 4, change: :list(novel(65.00)) }
+}
+
+test "a row that comes back stays, even if its listing is canceled at once" {
+  var pair = pruned()
+  pair.add_all([:list(novel(65.00)), :withdraw])
+  expect not pair.is_pruned and pair.prune()
+}
+
+test "a prune is saved only where there was one, and can't hide a book that's on sale" {
+  expect json.decode<Pair>(json.encode(pruned())) == pruned()
+
+  saved = json.encode(listed())
+  expect not saved.contains("is_pruned")
+  expect json.try_decode<Pair>(saved.replace(`"revision"`, `"is_pruned":true,"revision"`)) is none
+}
