@@ -11,6 +11,7 @@ import ./commands
 import ./folder
 import ./intake
 import ./pairs
+import ./prunes
 import ./sender
 import ./status
 import ./stores { StoreName, Stores }
@@ -37,6 +38,7 @@ type Command =
   | watch(Filter)   // keep collecting and delivering until a signal comes
   | status(Filter)  // show what's confirmed, pending and rejected
   | sync(Sync)      // collect, and then queue what a store is missing
+  | prune(Filter)   // remove the rows of withdrawn books that have nothing left to show
 
 data Filter {
   store: StoreName?,  // only this store
@@ -76,7 +78,7 @@ fn Sync.request(self) -> syncs.Request {
 fn Command.named_stores(self) -> List<StoreName> {
   named: List<StoreName?> = match self {
     :collect => []
-    :send(filter) | :watch(filter) | :status(filter) => [filter.store]
+    :send(filter) | :watch(filter) | :status(filter) | :prune(filter) => [filter.store]
     :sync(options) => [options.store, options.like]
   }
 
@@ -96,6 +98,7 @@ fn run(command: Command, stores: Stores) -> Bool {
     :status(filter) => status.print(filter.store)
     :sync(options) if options.dry_run => syncs.dry_run(options.request())
     :sync(options) => syncs.run(options.request(), stores.keys())
+    :prune(filter) => prunes.run(filter.store)
   }
 }
 

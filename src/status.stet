@@ -27,7 +27,7 @@ pub fn print(only_store: Str?) -> Bool {
     }
 
     for store in book.pairs.keys().sorted() {
-      if only_store is none or only_store == store { rows.push(row(isbn, book, store)) }
+      if is_shown(book, store, only_store) { rows.push(row(isbn, book, store)) }
     }
   }
 
@@ -39,6 +39,10 @@ pub fn print(only_store: Str?) -> Bool {
 
   io.with_stdout(add => add(report))
   is_complete
+}
+
+fn is_shown(book: Book, store: Str, only_store: Str?) -> Bool {
+  (only_store is none or only_store == store) and not book.pairs[store].is_pruned
 }
 
 fn row(isbn: Isbn, book: Book, store: Str) -> List<Text> {
