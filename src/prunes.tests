@@ -1,6 +1,8 @@
 // These tests run the real main on a simulated machine.
 import io
-import server/scenarios { CommandResult, main_host, run_command, write_file }
+import sim
+import tasks
+import server/scenarios { CommandResult, main_host, run_command, start_command, wait, write_file }
 import ./helpers { drop, list, novel, saved_book, stores_json, trilogy, withdraw }
 import ./main as outbox
 
@@ -149,5 +151,78 @@ test "a listing brings a row back, but a withdrawal or a sync doesn't" with scen
     expect run_command("sync --store dangdang --like jd --all").exit_code == 0
     expect run_command("send").exit_code == 0 and shown_rows() == ["{novel} jd"]
     expect saved_book(novel).pairs["jd"].confirmed?.price == 65.00
+  })
+}
+
+test "whatever fails, running a prune again finishes it, and a power cut then loses nothing"
+    with scenarios {
+  set_time_limit(120s)
+  with_catalog(() => {
+    Shops.jd_exit_code = 65
+    send([withdraw(novel), withdraw(trilogy)])
+    at_jd = run_command("status --store jd")
+    first = simulate(() => run_command("prune"))
+    if first.exit_code != 0 { expect run_command("prune").exit_code == 0 }
+    main_host().power_loss()
+    main_host().start()
+    expect run_command("status") == at_jd
+  })
+}
+
+test "two prunes and two senders at once remove each row once, when it's finished" with scenarios {
+  set_time_limit(120s)
+  with_catalog(() => {
+    send([withdraw(novel)])
+    drop("recall.json", [withdraw(trilogy)], age)
+    expect run_command("collect").exit_code == 0
+    commands = ["send", "prune", "prune", "send"]
+    results = simulate(only: [], () => tasks.map_index(4, at => run_command(commands[at])))
+    expect results.all(result => result.exit_code == 0)
+
+    removed = results.flat_map(result => removed_in(result))
+    expect (removed + shown_rows()).sorted() == all_rows
+    expect (removed + removed_in(run_command("prune"))).sorted() == all_rows
+  })
+}
+
+fn drop_new_edition() {
+  drop("again.json", [list(novel, "65"), list(trilogy, "65")], age)
+}
+
+fn has_new_edition() -> Bool { run_command("status").stdout.count("¥65.00") == 4 }
+
+// It may have to wait for its turn at a book, so it's left running.
+fn start_sending_new_edition() -> scenarios.HostProcess {
+  drop_new_edition()
+  sender = start_command("send")
+  wait(5s)
+  sender
+}
+
+test "wherever a prune is suspended, books that are listed meanwhile keep their rows"
+    with scenarios {
+  set_time_limit(120s)
+  with_finished_rows(() => {
+    operation = each(1..=100)
+    (result, sender) = sim.pause_at_file_operation(
+      operation,
+      1m,
+      () => run_command("prune"),
+      _ => start_sending_new_edition(),
+    )
+
+    expect result.exit_code == 0
+    if operation == 100 { expect sender is none }  // So no operation was left out.
+    if sender is some(started) { expect started.wait_for_exit(1m) == 0 and has_new_edition() }
+  })
+}
+
+test "whatever stopped a collection, a prune loses none of its file" with scenarios {
+  set_time_limit(120s)
+  with_finished_rows(() => {
+    drop_new_edition()
+    _ = simulate(() => run_command("collect"))
+    expect run_command("prune").exit_code == 0
+    expect run_command("send").exit_code == 0 and has_new_edition()
   })
 }
