@@ -32,7 +32,13 @@ data Answers { to_withdrawals: Answer = :confirm, to_others: Answer = :confirm }
 
 data SyncOptions { like: Shop? = none, is_all: Bool = false, skips_trilogy: Bool = false }
 
-type Step = drop(Wishes) | send(Shop, Answers) | remove_or_restore(Shop) | sync(Shop, SyncOptions)
+type Step =
+  | drop(Wishes)
+  | send(Shop, Answers)
+  | remove_or_restore(Shop)
+  | sync(Shop, SyncOptions)
+  | prune(Shop?)
+
 type Steps = List<Step> where it.size <= 16
 
 data Record { title: Text, author: Text, price: Text }
@@ -139,6 +145,8 @@ type Model {
   last_withdrawal: Map<Place, Withdrawal> = Map(),
   // The revision of the last whole listing.
   last_listing: Map<Place, Int> = Map(),
+  // The rows that the table leaves out. Rule 16: nothing else depends on this.
+  pruned: Set<Place> = Set(),
   in_use: List<Shop> = Shop.all,
   changes: Int = 0,
 }
@@ -186,7 +194,11 @@ fn Model.make(edit self, wish: Wish, number: Int) -> Bool {
 
     count += 1
     @revisions.increment(place)
-    if wish.action is :list { @last_listing[place] = @revisions[place] }
+    if wish.action is :list {
+      @last_listing[place] = @revisions[place]
+      @pruned.swap_remove(place)
+    }
+
     if wish.action is :withdraw {
       @last_withdrawal[place] = Withdrawal { number, revision: @revisions[place] }
     }
@@ -255,7 +267,33 @@ fn Model.sync(edit self, shop: Shop, options: SyncOptions) {
   expect [saved_book(novel), saved_book(trilogy)] == books
 }
 
-// Returns the lines below a sync's heading, without their padding.
+fn Model.prune(edit self, only: Shop?) {
+  command = only.map(shop => "prune --store {shop.name}") else "prune"
+  if only is some(shop) and not @in_use.has(shop) {
+    expect run_command(command).exit_code == 2
+    return
+  }
+
+  var removed = List<Text>(), kept = List<List<Text>>()
+  for row in @checked_table() {
+    place = Place { isbn: row[0], store: row[2] }
+    is_finished = record_at(@wanted, place) is none and row[3..].all(cell => cell == "-")
+    if is_finished and (only is none or only?.name == place.store) {
+      @pruned.add(place)
+      removed.push("{place.isbn} {place.store}")
+    } else {
+      kept.push(row)
+    }
+  }
+
+  expect printed_by(command) == removed + ["rows removed: {removed.size}"]
+
+  // Rules 14 and 15: the other rows are as they were, and a second prune removes nothing.
+  expect @checked_table() == kept
+  expect printed_by(command) == ["rows removed: 0"]
+}
+
+// Returns the lines below a table's heading, without their padding.
 fn printed_by(command: Str) -> List<Text> {
   result = run_command(command)
   expect result.exit_code == 0
@@ -297,6 +335,7 @@ fn Model.play(edit self, step: Step) {
       @write_stores()
     }
     :sync(shop, options) => @sync(shop, options)
+    :prune(only) => @prune(only)
   }
 }
 
@@ -306,10 +345,10 @@ fn Model.checked_table(self) -> List<List<Text>> {
     .lines()
     .filter(line => line.starts_with("978"))
     .map(line => line.words().map(word => copy word))
-  expect rows.size == @wanted.size
+  expect rows.size == @wanted.size - @pruned.size
   for row in rows {
     place = Place { isbn: row[0], store: row[2] }
-    expect @wanted.has(place)
+    expect @wanted.has(place) and not @pruned.has(place)
     if record_at(Stores.confirmed, place) is some(record) {
       expect row[1] == record.title and row[3] == "¥{record.price}"
     } else {
@@ -407,6 +446,32 @@ test "the outbox agrees with the model as syncs come between one pair's changes"
     }
 
     steps.extend([:sync(shop, SyncOptions { is_all }), :send(shop, answers)])
+  }
+
+  check_steps(steps)
+}
+
+// Random steps seldom finish a row, so this begins with two that are pruned, and prunes each round.
+test "the outbox agrees with the model as prunes come between one pair's changes" (
+  rounds: Rounds,
+  shop: Shop,
+) with scenarios {
+  set_time_limit(120s)
+  var steps: List<Step> = [
+    :drop([Wish { action: :list, is_novel: true, shops: [] }]),
+    :send(:jd, Answers {}),
+    :drop([Wish { action: :withdraw, is_novel: true, shops: [:jd, :tmall] }]),
+    :send(:jd, Answers {}),
+    :prune(none),
+  ]
+
+  for (actions, answers) in rounds {
+    steps.push(:sync(shop, SyncOptions { like: :dangdang, is_all: true }))
+    for action in actions {
+      steps.push(:drop([Wish { action, is_novel: true, shops: [shop] }]))
+    }
+
+    steps.extend([:prune(shop), :send(shop, answers), :prune(none)])
   }
 
   check_steps(steps)
