@@ -1,6 +1,6 @@
 #!/bin/sh
 # One file lists 1,000 books at 20 stores, and three senders deliver one store's share. Then a store
-# is added, and gets them all by a sync.
+# is added, and gets them all by a sync. Last, they're withdrawn, and the finished rows are pruned.
 set -eu
 
 python3 - <<'END'
@@ -16,6 +16,8 @@ listing = {"action": "list", "title": "红楼梦", "author": "曹雪芹", "price
 changes = [{"isbn": isbn(n), **listing} for n in range(1000)]
 os.mkdir("inbox")
 json.dump({"date": "2020-01-01T00:00:00Z", "changes": changes}, open("inbox/catalog.json", "w"))
+changes = [{"isbn": isbn(n), "action": "withdraw"} for n in range(1000)]
+json.dump({"date": "2020-01-02T00:00:00Z", "changes": changes}, open("recall.json", "w"))
 END
 
 senders=
@@ -35,3 +37,12 @@ sed -i 's/"store0"/"added"/' stores.json
 test "$("$PROGRAM" sync --store added --like store7 --dry-run | tail -1)" = 'books to queue: 1000'
 test "$("$PROGRAM" sync --store added --like store7 | grep -c 'new  list at ¥59.70')" = 1000
 test "$("$PROGRAM" status --store added | grep -c 'list at ¥59.70')" = 1000
+
+# Only store7 was sent the books, so only its rows have a withdrawal waiting.
+mv recall.json inbox/
+"$PROGRAM" collect 2>> log
+test "$("$PROGRAM" prune | tail -1)" = 'rows removed: 20000'
+test "$("$PROGRAM" prune | tail -1)" = 'rows removed: 0'
+"$PROGRAM" status > table
+test "$(grep -c '^978' table)" = 1000
+test "$(grep -c 'store7  *¥59.70  *-  *withdraw' table)" = 1000

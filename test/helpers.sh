@@ -41,3 +41,12 @@ list() {
 price() { echo "{\"action\": \"price\", \"isbn\": \"$1\", \"price\": $2}"; }
 
 withdraw() { echo "{\"action\": \"withdraw\", \"isbn\": \"$1\"}"; }
+
+titled() { list "$2" "$3" | sed "s/红楼梦/$1/"; }
+only_at() { echo "${2%\}}, \"stores\": [\"$1\"]}"; }
+
+# expect_output ARGS...: the program exits with 0, and prints what's on standard input.
+expect_output() {
+  expect_exit 0 "$PROGRAM" "$@"
+  diff - out
+}

@@ -10,14 +10,6 @@ old_stores='"dd": {"accepts": "fields", "command": ["sh", "-c", "cat > /dev/null
             "jd": {"accepts": "fields", "command": ["sh", "jd"]}'
 echo "{$old_stores}" > stores.json
 
-titled() { list "$2" "$3" | sed "s/红楼梦/$1/"; }
-only_at() { echo "${2%\}}, \"stores\": [\"$1\"]}"; }
-
-expect_output() {
-  expect_exit 0 "$PROGRAM" "$@"
-  diff - out
-}
-
 # A dry run doesn't even make the outbox's folders.
 expect_output sync --store jd --dry-run <<'END'
 ISBN  TITLE  WHY  CHANGE
