@@ -1,8 +1,8 @@
 // Carries the rules in histories.stet over to a whole Book, with any number of stores.
 //
-// A BookHistory plays any files, syncs, attempts and answers against a real Book. It watches one
-// store, which may be any, and plays what that store should see against a History. The program
-// doesn't use this module.
+// A BookHistory plays any files, syncs, prunes, attempts and answers against a real Book. It
+// watches one store, which may be any, and plays what that store should see against a History. The
+// program doesn't use this module.
 import ./books { Book, Outcome }
 import ./change_files { Edit }
 import ./histories { History }
@@ -14,6 +14,7 @@ pub type Event =
   // The list of stores may be different for each file.
   | file(name: Text, date: Moment, edits: List<Edit>, stores: List<StoreName>)
   | sync(store: StoreName, like: StoreName?, is_all: Bool)
+  | prune(only_store: StoreName?)
   | attempt(store: StoreName, accepts: Accepts, is_carried_out: Bool)
   | answer(store: StoreName, outcome: Outcome, now: Moment)
 
@@ -33,6 +34,7 @@ pub fn BookHistory.play(edit self, event: Event) {
   match event {
     :file(name, date, edits, stores) => @collect(name, date, edits, stores)
     :sync(store, like, is_all) => @sync(store, like, is_all)
+    :prune(only_store) => @prune(only_store)
     :attempt(store, accepts, is_carried_out) => _ = @attempt(store, accepts, is_carried_out)
     :answer(store, outcome, now) => @answer(store, outcome, now)
   }
@@ -73,6 +75,11 @@ fn BookHistory.sync(edit self, store: StoreName, like: StoreName?, is_all: Bool)
   }
 
   _ = @book.sync(store, like, is_all)
+}
+
+fn BookHistory.prune(edit self, only_store: StoreName?) {
+  if only_store is none or only_store == @watched { @history.play(:prune) }
+  _ = @book.prune(only_store)
 }
 
 fn BookHistory.attempt(

@@ -2,7 +2,7 @@
 import json { Json }
 import ./change_files { Edit }
 import ./listings { Change, after }
-import ./pairs { Accepts, Delivery, Pair, Rejection, Why, why_missing }
+import ./pairs { Accepts, Delivery, Pair, Rejection, Why, is_finished, is_only_pruned, why_missing }
 import ./routing { can_take, is_for, is_possible, queued }
 import ./stores { StoreName }
 
@@ -270,10 +270,51 @@ pub fn Book.sync(edit self, store: StoreName, like: StoreName?, is_all: Bool) ->
   :new
 }
 
+spec fn has_finished_row(book: Book, store: StoreName) -> Bool {
+  book.pairs.get(store) is some(pair) and is_finished(pair) and not pair.is_pruned
+}
+
 // Removes the finished rows, at one store or at all, and returns their stores in order.
 pub fn Book.prune(edit self, only_store: StoreName?) -> List<StoreName> {
+  // It removes just the finished rows that it's asked to. So a second prune finds none.
+  claim every store: StoreName {
+    if only_store is none or only_store == store {
+      result.has(store) == has_finished_row(old self, store) and not has_finished_row(self, store)
+    } else {
+      not result.has(store)
+    }
+  }
+
+  // The harms. No other row changes, and nothing is forgotten: not a revision, nor that the book
+  // was withdrawn, nor the date that makes an older file out of date.
+  claim every store: StoreName {
+    if result.has(store) {
+      @pairs.has(store) and is_only_pruned((old @pairs)[store], @pairs[store])
+    } else {
+      @pairs.get(store) == (old @pairs).get(store)
+    }
+  }
+
+  claim @date == old @date and @last_file == old @last_file and @attempts == old @attempts
+
   var removed = List<StoreName>()
-  for store in @pairs.keys() {
+  stores = @pairs.keys()
+  for at, store in stores {
+    invariant every other: StoreName {
+      removed.has(other)
+        == (stores[..at].has(other)
+          and (only_store is none or only_store == other)
+          and has_finished_row(old self, other))
+    }
+
+    invariant every other: StoreName {
+      if removed.has(other) {
+        @pairs.has(other) and is_only_pruned((old @pairs)[other], @pairs[other])
+      } else {
+        @pairs.get(other) == (old @pairs).get(other)
+      }
+    }
+
     if (only_store else store) == store and @pairs[store].prune() { removed.push(store) }
   }
 

@@ -1,4 +1,4 @@
-// The spec's three rules, and rules 4, 7, 8 and 11 of NOTES.md, proved for every history of one
+// The spec's three rules, and rules 4, 7, 8, 11 and 14 of NOTES.md, proved for every history of one
 // book at one store. book_histories.stet carries them over to a whole Book.
 //
 // A History plays any events against a real Pair and a model of a store. Its claims hold after each
@@ -9,6 +9,7 @@ import ./pairs { Accepts, Delivery, Pair }
 pub type Event =
   | edit_listing(Change)
   | sync(is_all: Bool)
+  | prune
   // A sender runs the command. Whether the store carries it out isn't known until it answers.
   | attempt(accepts: Accepts, is_carried_out: Bool)
   | confirmation
@@ -43,6 +44,8 @@ pub type History {
   last_withdrawal: Size = 0,
   rejected_withdrawal: Size = 0,
   last_record: Size = 0,
+  // Whether a prune has found the row finished, and the book hasn't been listed since.
+  is_row_removed: Bool = false,
 }
   // Combining changes gives the same final listing as sending them one by one.
   claim if not @pair.is_pending() and @pair.rejected is none {
@@ -95,11 +98,18 @@ pub type History {
     if old @unanswered is some(delivery) { @sent == old @sent or @sent == old @sent + [delivery] }
   }
 
+  // A row stays until a prune, and is then away until the next listing. Its book is never on sale.
+  claim @pair.is_pruned == @is_row_removed
+  claim if @is_row_removed {
+    @shown is none and @one_by_one is none and @unanswered is none
+  }
+
   // The remaining claims tie the Pair to the model, which the proofs of those above need.
   claim @pair.wanted == @one_by_one and @pair.revision == @edits.size
   claim if @pair.waiting is some(change) {
     @edits.size > 0 and price_in(change) == price_in(@edits[@edits.size - 1])
   }
+  claim if @is_row_removed { @edits.size > 0 }
   claim @last_withdrawal <= @edits.size
   claim if @last_withdrawal > 0 { @edits[@last_withdrawal - 1] is :withdraw }
   claim if @pair.waiting is some(:withdraw) { @last_withdrawal == @edits.size }
@@ -157,6 +167,7 @@ pub fn History.play(edit self, event: Event) {
       @edits.push(change)
       @one_by_one = carried_out(change, @one_by_one)
       if change is :withdraw { @last_withdrawal = @edits.size }
+      if change is :list(_) { @is_row_removed = false }
     }
     // It doesn't change `one_by_one`, so the claims still compare with what the editors asked for.
     :sync(is_all) => if @pair.sync(is_all) is some(why) {
@@ -166,6 +177,11 @@ pub fn History.play(edit self, event: Event) {
       }
 
       if @one_by_one is some(listing) { @edits.push(:list(listing)) }
+    }
+    // There's no row until the book has been listed.
+    :prune => if @edits.size > 0 {
+      _ = @pair.prune()
+      if @one_by_one is none and not @may_be_listed { @is_row_removed = true }
     }
     :attempt(accepts, is_carried_out) => if @pair.start(accepts) is some(delivery) {
       @sent.push(delivery)

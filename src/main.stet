@@ -27,6 +27,9 @@ claim never uses books.Book.finish except [sender.deliver_next]
 claim never uses pairs.Pair.confirm except [books.Book.finish]
 claim never uses pairs.Pair.reject except [books.Book.finish]
 
+// Nothing is pruned unasked.
+claim never uses pairs.Pair.prune except [prunes.run]
+
 // Sends changes to listings to online bookstores. Run it in the folder that has stores.json.
 data Outbox { command: Command }
 

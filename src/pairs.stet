@@ -87,6 +87,7 @@ pub fn Pair.add(edit self, change: Change) -> Bool {
   claim result == (change is not :price(_) or old @wanted is not none)
   claim if result { @wanted == after(change, old @wanted) } else { self == old self }
   claim @in_flight == old @in_flight and @confirmed == old @confirmed
+  claim @is_pruned == (old @is_pruned and change is not :list(_))
 
   cancels_out = change is :withdraw and not @was_attempted()
   match change {
@@ -158,8 +159,25 @@ pub fn Pair.sync(edit self, is_all: Bool) -> Why? {
   :again
 }
 
+// Whether the book is withdrawn, and the last four columns of its row all show `-`.
+pub spec fn is_finished(pair: Pair) -> Bool {
+  pair.wanted is none
+    and pair.confirmed is none
+    and pair.in_flight is none
+    and pair.waiting is none
+    and pair.rejected is none
+}
+
+// Whether a finished row has been removed, and the pair is otherwise as it was.
+pub spec fn is_only_pruned(was: Pair, now: Pair) -> Bool {
+  is_finished(was) and now == Pair { ..was, is_pruned: true }
+}
+
 // Removes the pair's row if it's finished. Returns false if it isn't, or was already removed.
 pub fn Pair.prune(edit self) -> Bool {
+  claim result == (is_finished(old self) and not old @is_pruned)
+  claim if result { is_only_pruned(old self, self) } else { self == old self }
+
   if @is_pruned or @wanted is not none or @is_pending() or @was_attempted() { return false }
   @is_pruned = true
   true

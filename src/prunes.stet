@@ -13,6 +13,11 @@ const heading: List<Text> = ["ISBN", "STORE"]
 
 // Returns false if a book had to be left out.
 pub fn run(only_store: StoreName?) -> Bool {
+  // It collects nothing and sends nothing, and the books are on the disk before it succeeds.
+  claim never uses programs
+  claim intake.collect_holding never called
+  claim if succeeds { io.sync(intake.books_path) returned _ }
+
   var rows: List<List<Text>> = [heading], is_complete = true
   for isbn in folder.list_books() {
     removed = prune_book(isbn, only_store) catch e {

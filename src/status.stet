@@ -5,7 +5,7 @@ import ./books { Attempts, Book }
 import ./change_files { Isbn }
 import ./folder
 import ./inbox
-import ./pairs { Pair }
+import ./pairs { Pair, is_finished }
 
 const heading: List<Text> = [
   "ISBN", "TITLE", "STORE", "CONFIRMED", "IN FLIGHT", "WAITING", "REJECTED",
@@ -42,6 +42,11 @@ pub fn print(only_store: Str?) -> Bool {
 }
 
 fn is_shown(book: Book, store: Str, only_store: Str?) -> Bool {
+  // A row that's asked for is only left out if it's pruned, and so has nothing to show.
+  claim if only_store is none or only_store == store {
+    result == not book.pairs[store].is_pruned and (result or is_finished(book.pairs[store]))
+  }
+
   (only_store is none or only_store == store) and not book.pairs[store].is_pruned
 }
 
