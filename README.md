@@ -42,11 +42,13 @@ ISBN           TITLE   STORE     CONFIRMED  IN FLIGHT  WAITING   REJECTED
 | `outbox watch` | Keeps collecting and sending, and retries after 5 s, doubling up to 10 minutes |
 | `outbox status` | Prints the table, and the files that are waiting, being collected or refused |
 | `outbox sync --store NAME` | Collects, and queues what that store is missing. It sends nothing |
+| `outbox prune` | Removes finished rows from the table. It collects and sends nothing |
 
-`send`, `watch` and `status` take `--store NAME` too. The exit code is 1 if something was refused, was
-rejected or failed, and 2 for a wrong option or stores.json. After SIGTERM or Ctrl-C, a sender finishes
-its current delivery. Run all senders as one user on one machine, and keep the whole folder on one disk.
-Editors need to write to inbox/ and refused/, and shouldn't be able to write anything else.
+`send`, `watch`, `status` and `prune` take `--store NAME` too. The exit code is 1 if something was
+refused, was rejected or failed, and 2 for a wrong option or stores.json. After SIGTERM or Ctrl-C, a
+sender finishes its current delivery. Run all senders as one user on one machine, and keep the whole
+folder on one disk. Editors need to write to inbox/ and refused/, and shouldn't be able to write
+anything else.
 
 ## For editors
 
@@ -77,7 +79,7 @@ whether or not it was confirmed. Senders may be running, and it's safe to run ag
 | WHY | Option | Which books | What's queued |
 |-|-|-|-|
 | `rejected` | none | Those with a rejection, and nothing in flight or waiting | The whole listing, or a withdrawal if it's withdrawn there. If the store rejected a withdrawal and has confirmed nothing since, that goes before the listing |
-| `new` | `--like OTHER` | Those that have no row for this store, and are listed at OTHER | OTHER's latest record, with its price |
+| `new` | `--like OTHER` | Those that have never had a row for this store, even a pruned one, and are listed at OTHER | OTHER's latest record, with its price |
 | `again` | `--all` | All others that are listed there, unless a whole listing is waiting | The whole listing, which absorbs a waiting price |
 
 ```
@@ -93,6 +95,27 @@ books queued: 2
 - `--dry-run` prints what would be queued as things stand, and collects and changes nothing.
 - REJECTED stays in the status until the store confirms something.
 - The exit code is 1 if a file was refused or a book can't be read, and the other books are still done.
+
+## Clearing finished rows
+
+A row is finished if the book is withdrawn at that store, and CONFIRMED, IN FLIGHT, WAITING and
+REJECTED all show `-`. It stays in the table until `outbox prune` removes it.
+
+```
+$ outbox prune
+ISBN           STORE
+9787020002207  dangdang
+9787020002207  jd
+rows removed: 2
+```
+
+- Without `--store`, it covers every store that has rows, even one that has left stores.json.
+- A row comes back if editors list the book at that store again.
+- The outbox still remembers that the book was withdrawn there, and its revision and date. So a prune
+  frees no disk space, and a sync doesn't put the book back on sale.
+- Senders may be running, and it's safe to run again if it's killed. But first stop any sender from
+  before `prune` was added, since it can't read a book that has a pruned row.
+- The exit code is 1 if a book can't be read, and the other books are still done.
 
 ## Delivery commands
 
@@ -117,10 +140,10 @@ act on a request after the command has ended, pass it on, so that the store can 
 
 ## What's proved
 
-For each of a book's stores, after any sequence of files, syncs, attempts, lost answers and rejections
-(src/histories.stet and src/book_histories.stet). This takes it as given that a store carries out
-what it confirms, and acts only while its command runs, and that a pair has one delivery at a time.
-So it's only tested that `sync --all` restores a store that has lost its listings.
+For each of a book's stores, after any sequence of files, syncs, prunes, attempts, lost answers and
+rejections (src/histories.stet and src/book_histories.stet). This takes it as given that a store
+carries out what it confirms, and acts only while its command runs, and that a pair has one delivery
+at a time. So it's only tested that `sync --all` restores a store that has lost its listings.
 
 - When nothing is pending or rejected, the store shows what it would had every change been sent one
   by one, and that's what is recorded as confirmed.
@@ -134,6 +157,8 @@ So it's only tested that `sync --all` restores a store that has lost its listing
   it rejected that withdrawal. That's so even if the book was listed again, and that was rejected.
 - Until the store answers an attempt, nothing else is sent, and the attempt isn't altered.
 - What's recorded as confirmed or rejected is just what that store has said.
+- A row counts as pruned only from a prune that finds it finished until the book's next listing there.
+  All that time, the store doesn't show the book.
 
 The other proofs are each about one step, and not about a whole run:
 
@@ -143,23 +168,25 @@ The other proofs are each about one step, and not about a whole run:
 | Taking a file | Before it's queued, its date has come, it isn't known to be open, it wasn't found among the accepted, and none of its books has refused its changes. Its plan is saved before any book changes, and is only removed after the books have been synced | Finding a copy among the accepted. That this takes it whole and once, under any names and through any crash, or keeps it with a reason |
 | Syncing a book | It's queued just when the table above says so, with that record and the next revisions. What the editors asked for at the store, what's in flight, the rejection, the book's date and the other stores' queues stay as they were. A withdrawn book isn't listed. Repeating it changes nothing | The row that's printed |
 | Syncing a store | A book is only synced after the collection's lock is taken, if the options cover it and it wasn't found in an unfinished file. The books' folder is flushed afterward. A dry run only reads and locks files | Reading the options, and that every book is reached. That a sync or a dry run never sees part of a file, and that a sync lasts through crashes |
+| Pruning a book | Just its finished rows are removed, at the stores that were asked for, so repeating it removes nothing. The other rows, the revisions and the book's date stay as they were. Only `prune` does this, and it collects and sends nothing | The table that's printed, and that every book is reached. That a prune lasts through crashes, and loses nothing that other runs save meanwhile |
 | Saving a book | What's written reads back as the same book | That it goes to that book's file, and lasts |
 | Starting a command | The pair's lock is taken first, and the command gets a copy of it. The book is saved first, with that delivery in flight. A store that accepts `records` never gets a price by itself, unless that was already in flight | That each pair has a lock of its own, which lasts until all the command's processes have ended. The line that the command gets |
 | Recording its ending | A delivery is only confirmed if its command exited with 0, and only rejected if it exited with 65. No other store's queue changes | The reason that's recorded. Time limits, and processes that are left running |
 | Retrying | A pending pair is only held back after it got no answer, and for under 10 minutes | The exact delays, and that senders get round to every pair |
-| A row of the table | CONFIRMED is the confirmed price or `-`, and a confirmed price has that listing's title. The last three columns are `-` only if there's nothing to show | Their wording, which rows are printed, and the lists of files |
+| A row of the table | CONFIRMED is the confirmed price or `-`, and a confirmed price has that listing's title. The last three columns are `-` only if there's nothing to show. A row that's asked for is only passed over if it's pruned, and so finished | Their wording, that every other row is printed, and the lists of files |
 
 The proofs cover calls that return. They don't rule out a panic, and they trust Stet's libraries and
 the operating system.
 
 ## How the rest is tested
 
-- src/model.tests runs the whole program on generated files, syncs, answers and changes to
+- src/model.tests runs the whole program on generated files, syncs, prunes, answers and changes to
   stores.json. It compares what the stores get, and the tables, with a plain model that combines nothing.
 - Simulations add kills, power cuts, a kill and then a power cut, failing disks, a file that's
-  replaced or comes due as it's taken, a run that's suspended, and several senders and syncs at once.
+  replaced or comes due as it's taken, a run that's suspended, and several senders, syncs and
+  prunes at once.
 - The scripts in test/ use real processes. They kill senders during deliveries, to see that a pair
-  stays locked, and send and sync a large catalog.
+  stays locked, and send, sync and prune a large catalog.
 
 ## What's checked as it runs
 
