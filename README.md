@@ -140,40 +140,47 @@ act on a request after the command has ended, pass it on, so that the store can 
 
 ## What's proved
 
-For each of a book's stores, after any sequence of files, syncs, prunes, attempts, lost answers and
-rejections (src/histories.stet and src/book_histories.stet). This takes it as given that a store
-carries out what it confirms, and acts only while its command runs, and that a pair has one delivery
-at a time. So it's only tested that `sync --all` restores a store that has lost its listings.
+These rules hold for each book and store, after any sequence of files, syncs, prunes, attempts, lost
+answers and rejections (src/histories.stet and src/book_histories.stet).
 
 - When nothing is pending or rejected, the store shows what it would had every change been sent one
   by one, and that's what is recorded as confirmed.
-- Prices are sent in the order that they were queued, and a book's changes are queued in the order
-  of their dates. A sync repeats only the latest price, or starts a new row with the other store's.
-  So a price never follows one with a later date.
+- A price is never sent after one with a later date. Prices of the same date go in the order that they
+  were queued. A sync repeats only the latest price, or starts a new row with the other store's.
 - A listing and its withdrawal never cancel out once the listing has been attempted, and they do if
   nothing has ever been attempted there. A withdrawal is only sent if a listing has been attempted
-  since the store last confirmed one.
+  since the store last confirmed a withdrawal.
 - When nothing is pending, the store shows no record from before the book's last withdrawal, unless
   it rejected that withdrawal. That's so even if the book was listed again, and that was rejected.
 - Until the store answers an attempt, nothing else is sent, and the attempt isn't altered.
 - What's recorded as confirmed or rejected is just what that store has said.
-- A row counts as pruned only from a prune that finds it finished until the book's next listing there.
-  All that time, the store doesn't show the book.
+- Only a finished row is pruned, and it stays away until the book's next listing there. All that time,
+  the store doesn't show the book.
 
-The other proofs are each about one step, and not about a whole run:
+Those proofs take three things as given:
+
+- The store starts without the book, and only the outbox changes it there. So they don't cover a book
+  that was already on sale, and it's only tested that `sync --all` restores lost listings.
+- The store carries out what it confirms, and acts only while its command runs.
+- A book and store have one delivery at a time. A lock sees to that, even if a sender is killed, but
+  that's only tested. It can fail if the `stet-exec` process that supervises a command is killed, and
+  an older price may then arrive last (bug 1 in REVIEWS.md).
+
+The other proofs are each about one step, and not about a whole run. It's only tested that a command
+takes just the right steps, and gives them its options and the right store's settings from stores.json.
 
 | Step | Proved | Only tested |
 |-|-|-|
-| Queuing a file's changes to a book | Each store gets exactly the changes that are for it (src/routing.stet), once and in order. They're refused if they're out of date or impossible, and for no other reason | Reading the file, the order in which files are taken, and giving each book its own changes |
-| Taking a file | Before it's queued, its date has come, it isn't known to be open, it wasn't found among the accepted, and none of its books has refused its changes. Its plan is saved before any book changes, and is only removed after the books have been synced | Finding a copy among the accepted. That this takes it whole and once, under any names and through any crash, or keeps it with a reason |
-| Syncing a book | It's queued just when the table above says so, with that record and the next revisions. What the editors asked for at the store, what's in flight, the rejection, the book's date and the other stores' queues stay as they were. A withdrawn book isn't listed. Repeating it changes nothing | The row that's printed |
-| Syncing a store | A book is only synced after the collection's lock is taken, if the options cover it and it wasn't found in an unfinished file. The books' folder is flushed afterward. A dry run only reads and locks files | Reading the options, and that every book is reached. That a sync or a dry run never sees part of a file, and that a sync lasts through crashes |
+| Queuing a file's changes to a book | Each store gets exactly the changes that are for it (src/routing.stet), once and in order. A book that can be read refuses them just if they're out of date or impossible. But it skips a file with the same name and bytes as its last one, even if that's no longer in accepted/ | Reading the file, the order in which files are taken, and giving each book its own changes |
+| Taking a file | Before it's queued, its date has come, it isn't known to be open, it wasn't found among the accepted, and none of its books has refused its changes. A copy for finishing it after a crash is saved before any book changes, and kept until the books are flushed to disk | Finding a copy among the accepted. That this takes it whole and once, under any names and through any crash, or keeps it with a reason |
+| Syncing a book | It's queued just when the WHY table says so, with that record and the next revisions. What the editors asked for at the store, what's in flight, the rejection, the book's date and the other stores' queues stay as they were. A withdrawn book isn't listed. Repeating it changes nothing | The row that's printed |
+| Syncing a store | It first takes the lock that keeps other runs from collecting. It skips a book that `--only` or `--except` leaves out, or that's found in a partly queued file. The books are flushed to disk afterward. A dry run only reads and locks files | That every book is reached. That a sync or a dry run never sees part of a file, and that a sync lasts through crashes |
 | Pruning a book | Just its finished rows are removed, at the stores that were asked for, so repeating it removes nothing. The other rows, the revisions and the book's date stay as they were. Only `prune` does this, and it collects and sends nothing | The table that's printed, and that every book is reached. That a prune lasts through crashes, and loses nothing that other runs save meanwhile |
 | Saving a book | What's written reads back as the same book | That it goes to that book's file, and lasts |
-| Starting a command | The pair's lock is taken first, and the command gets a copy of it. The book is saved first, with that delivery in flight. A store that accepts `records` never gets a price by itself, unless that was already in flight | That each pair has a lock of its own, which lasts until all the command's processes have ended. The line that the command gets |
+| Starting a command | The lock for that book and store is taken first, and the command gets a copy of it. The book is saved first, with that delivery in flight. A store that accepts `records` never gets a price by itself, unless that was already in flight | That each book and store have a lock of their own. The line that the command gets |
 | Recording its ending | A delivery is only confirmed if its command exited with 0, and only rejected if it exited with 65. No other store's queue changes | The reason that's recorded. Time limits, and processes that are left running |
-| Retrying | A pending pair is only held back after it got no answer, and for under 10 minutes | The exact delays, and that senders get round to every pair |
-| A row of the table | CONFIRMED is the confirmed price or `-`, and a confirmed price has that listing's title. The last three columns are `-` only if there's nothing to show. A row that's asked for is only passed over if it's pruned, and so finished | Their wording, that every other row is printed, and the lists of files |
+| Retrying | A pending change is due to be sent at once, unless the last attempt there got no answer. Then it's due within 10 minutes | The exact delays, and that senders get round to everything that's due |
+| A row of the table | CONFIRMED is the confirmed price or `-`, and a confirmed price has that listing's title. The last three columns are `-` only if there's nothing to show. A row is only hidden by `--store`, or if it's pruned | Their wording, that every other row is printed, and the lists of files |
 
 The proofs cover calls that return. They don't rule out a panic, and they trust Stet's libraries and
 the operating system.
