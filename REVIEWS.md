@@ -90,3 +90,89 @@ Each of these was seen. Most are deliberate, and named in README.md or NOTES.md,
 - **A rejection's reason keeps only its last 1,000 bytes,** so a long line loses its beginning, unmarked.
   That isn't documented.
 - **`prune --store a --store b` prunes only b,** with exit code 0.
+
+## 2027-01-07, at 952aeb8
+
+A second look at the same code, where the first didn't go. Three more bugs, numbered on from those above,
+which are still open. None of the three sends a wrong price or makes the table wrong.
+
+**Tried on the built program, with nothing wrong:**
+- 1,320 runs of `send`, each with a disk error, a full disk or a kill at one system call (by strace).
+  After two more runs, the table and accepted/ were always right, and no revision had gone backward.
+- SIGTERM, SIGINT and SIGHUP during collections, and to a sender and its supervisor together. So bug 1
+  doesn't follow from a plain `kill`. A collection of 150,000 books that's killed leaves a readable plan.
+- 75 random histories that were begun on three earlier builds, and finished on this one.
+- A watcher beside other runs' collections: 9,000 deliveries in 8 MB, with no descriptors leaked. One
+  under `nohup`, and one whose program is deleted or whose whole folder is renamed.
+- Commands that exit with 0 or 65 only after their time limit, don't read their input, signal their own
+  group or run `outbox` itself. Closed standard streams, and an ignored SIGCHLD.
+- Every byte in a file's name, accepted and refused. Repeated keys, misspelled keys and deep nesting.
+  A socket in the inbox, and a file that's opened over and over while `status` looks at it.
+- Links in place of stores.json, state/, accepted/ and refused/. Those in state/ that lead out are
+  reported as errors.
+
+Still not tried: real power cuts, a changed clock, network shares, and editors who are other users.
+
+### Bug 4. One suspended run can stop another sender's deliveries, for every book
+
+With the stores `jd` and `dangdang`, collect 500 listings.
+
+1. Start `outbox send --store jd`, and suspend it with Ctrl-Z (SIGTSTP). If `ls -A state/books` shows no
+   name that ends in `.saving~`, resume it and try again. 14 of 100 random suspensions left one.
+2. Run `outbox watch --store dangdang`.
+
+**Right:** the watcher delivers at least the other 499 books. The spec asks for "independent senders",
+which lock "one book and store pair at a time". NOTES.md says that while another run collects or syncs,
+"a watcher goes on delivering". And src/sender.tests has "wherever another run is suspended, a watcher
+delivers the other books".
+
+**Seen:** it delivered 39 books, logged `waiting for the lock on state/books/….json`, and did nothing more
+in two minutes. SIGTERM hadn't ended it 15 s later, though no command was running. It only moved again
+when the first run was resumed. With a suspended `collect` of 500 prices, or `sync --store jd --all`, it
+stopped after 7 books.
+
+### Bug 5. A second copy of a refused file overwrites an editor's corrections to the first
+
+1. Drop a.json with a price for a book that isn't listed, and run `collect`. It's refused.
+2. Correct refused/a-….json where it is, and save it. README.md has editors write to that folder.
+3. Before it's moved back, drop the original a.json again, as a colleague or a shared folder might, and
+   run `collect`.
+
+**Right:** the copy is refused, and the corrected file is kept, since it's the only copy of that work.
+
+**Seen:** refused/a-….json has the original bytes again, and the corrections are gone. The log only
+repeats the first refusal.
+
+### Bug 6. If state/ is replaced under a watcher, changes wait up to five minutes without a word
+
+Start `outbox watch`, and let it deliver a listing. Run `mv state state.old && cp -a state.old state`, as
+in putting a copy in its place. Then drop a withdrawal.
+
+**Right:** it's sent within seconds, or the watcher says that something is wrong.
+
+**Seen:** the watcher logged `accepted` and kept running, but sent the withdrawal only after 297 s. It
+doesn't recover then: the next file was accepted too, and was still unsent 20 s later.
+
+### More for the owner to decide
+
+Each of these was seen.
+
+- **Restoring state/ from a backup can put a withdrawn book back on sale.** A withdrawal that came after
+  the backup can't be replayed, since it's `already accepted`. `status` shows the book as confirmed, and
+  `sync --all` lists it again, under a revision that the store has already had. README.md doesn't say that
+  state/ and accepted/ have to be restored together.
+- **Correcting a title undoes a withdrawal at one store.** The correction is a `list`, and with no `stores`
+  it goes to every store, including the one where the book was withdrawn.
+- **A withdrawal waits behind a store's whole backlog.** Behind 300 listings of 0.1 s each, a watcher sent
+  it last, after 31 s. Behind a sync of a large catalog, that could be hours. Should withdrawals go first?
+- **A stalled collection keeps watchers from collecting, and they don't say so.** It's enough that nobody
+  reads the log of a `collect` of 2,500 files, as in a pager. A later withdrawal stayed in the inbox.
+- **One book that can't be opened stops the inbox for all books,** once a file names it. I put a folder in
+  its place, and a later withdrawal of another book wasn't collected. A plain file named `refused` stops
+  the inbox too, and `status` then prints no table. Both are reported, with exit code 1.
+- **A rejection's reason in GBK is garbled,** and the original isn't kept. README.md doesn't say that a
+  command's standard error has to be UTF-8.
+- **Any 13 digits with a correct check digit pass as an ISBN,** such as the placeholder 0000000000000 or
+  the product barcode 6901234567892. Should it have to begin with 978 or 979?
+- **A write lease on one inbox file held `status` up for 45 s.** Its holder didn't give it up when asked.
+  A file server can take such leases for its clients.
