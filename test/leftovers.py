@@ -1,11 +1,14 @@
 #!/usr/bin/env python3
 # A store's command hands ¥49 to a second program, and then the command's supervisor is killed.
-# That price mustn't arrive after the next one.
+# However that program was started, and whether or not it ever ends, ¥45 has to arrive last.
+import itertools
 import json
 import os
 import signal
 import subprocess
+import tempfile
 import time
+from concurrent.futures import ThreadPoolExecutor
 from pathlib import Path
 
 PROGRAM = os.environ["PROGRAM"]
@@ -13,14 +16,26 @@ NOVEL = "9787020002207"
 
 # Only the first delivery is slow. It waits for the file `go`, or for the test's folder to vanish.
 DELIVER = r"""
-import os, subprocess, sys
+import json, os, subprocess, sys
+prefix, options = json.loads(sys.argv[1])
 script = "read -r line; "
 if not os.path.exists("pids"):
     script += f"echo {os.getppid()} $$ > new; mv new pids; "
     script += "while test -e pids && test ! -e go; do sleep 0.05; done; "
 script += 'echo "$line" >> arrived'
-subprocess.run(["sh", "-c", script], input=sys.stdin.buffer.read(), check=True)
+quiet = {"stdout": subprocess.DEVNULL, "stderr": subprocess.DEVNULL}
+subprocess.run([*prefix, "sh", "-c", script], input=sys.stdin.buffer.read(), check=True, **quiet, **options)
 """
+
+# Each has the words that go before the second program, and options for subprocess.run.
+WAYS_TO_START = [
+    ([], {"close_fds": False}),
+    ([], {"close_fds": True}),
+    ([], {"env": {}, "start_new_session": True}),
+    (["timeout", "600"], {"env": {}}),
+    (["nohup", "setsid", "--fork", "--wait"], {"close_fds": False}),
+    (["sh", "-c", 'ulimit -f 1000; trap "" TERM; "$@"', "sh"], {}),
+]
 
 
 def wait_for(what, is_true):
@@ -38,11 +53,16 @@ def is_running(pid):
 
 
 class Outbox:
-    def __init__(self, name):
-        self.folder = Path(name)
+    def __init__(self, way):
+        self.folder = Path(tempfile.mkdtemp(dir="."))
+        self.way = way
         (self.folder / "inbox").mkdir(parents=True)
         (self.folder / "arrived").touch()
-        store = {"accepts": "records", "command": ["python3", "-c", DELIVER]}
+        self.set_time_limit(60)
+
+    def set_time_limit(self, seconds):
+        command = ["python3", "-c", DELIVER, json.dumps(self.way)]
+        store = {"accepts": "records", "command": command, "timeout_seconds": seconds}
         (self.folder / "stores.json").write_text(json.dumps({"jd": store}))
 
     def drop(self, day, price):
@@ -67,8 +87,8 @@ class Outbox:
         (self.folder / "go").touch()
 
 
-def check(kills_sender):
-    outbox = Outbox(f"case-{kills_sender}")
+def check(way, kills_sender, hangs):
+    outbox = Outbox(way)
     try:
         sender, supervisor, helper = outbox.begin_slow_delivery()
 
@@ -80,7 +100,10 @@ def check(kills_sender):
 
         outbox.drop(2, 45)
         outbox.send().wait()
-        outbox.let_it_finish()
+        if hangs:
+            outbox.set_time_limit(2)
+        else:
+            outbox.let_it_finish()
         wait_for("¥45 has arrived", lambda: outbox.send().wait() == 0 and 45 in outbox.prices())
         wait_for("the second program has ended", lambda: not is_running(helper))
         assert outbox.prices()[-1] == 45, f"the store got {outbox.prices()}"
@@ -88,5 +111,17 @@ def check(kills_sender):
         outbox.let_it_finish()
 
 
-for kills_sender in [False, True]:
-    check(kills_sender)
+# Another outbox has a delivery of the same book to the same store, which has to be left alone.
+neighbor = Outbox(WAYS_TO_START[1])
+neighbor.set_time_limit(600)
+try:
+    its_sender, _, _ = neighbor.begin_slow_delivery()
+    cases = list(itertools.product(WAYS_TO_START, [False, True], [False, True]))
+    with ThreadPoolExecutor(8) as pool:
+        endings = [pool.submit(check, *case) for case in cases]
+finally:
+    neighbor.let_it_finish()
+
+failures = [f"{case}: {end.exception()!r}" for case, end in zip(cases, endings) if end.exception()]
+assert not failures, "\n".join(failures)
+assert its_sender.wait() == 0 and neighbor.prices() == [49]
