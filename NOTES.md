@@ -1,17 +1,17 @@
 # Notes
 
 ## Open questions about the spec
-- Should a prune make the outbox forget a store that has left stores.json? For now it doesn't. A later
-  listing that names no stores is still queued for it, so its row comes back, and waits.
+None.
 
 ## Rules that must always hold
 1. Once a store has confirmed everything, it shows the listing that it would show had every change
    been sent one by one.
-2. An older price is never sent after a newer one.
+2. An older price never reaches a store after a newer one, whichever of the outbox's processes is killed.
 3. A listing and its withdrawal cancel out only if the listing was never attempted.
 4. A change that's in flight is never altered or overtaken. It's sent again, as it was, until the
    store confirms or rejects it.
-5. Two deliveries for the same book and store never run at once, even if a sender is killed.
+5. Two deliveries for the same book and store never run at once, even if a sender or a command's
+   supervisor is killed.
 6. A file that an editor drops is taken whole and once, or refused with a reason, whatever crashes.
 7. The table never calls something confirmed that the store didn't confirm.
 8. Once nothing is pending, a store never shows a record from before a withdrawal, unless it rejected
@@ -65,7 +65,8 @@
   That process is killed. So a command that always starts a helper is repeated without end. Exit
   code 65 is a rejection even if the command leaves a process running.
 - A store that's added gets earlier books only by a sync or from the editors. One that's removed
-  keeps its rows until they're pruned, and changes to those books are queued for it even after that.
+  keeps its rows until they're pruned. A prune doesn't forget it, since it may come back, so changes to
+  those books are queued for it even after that.
   Nothing is sent to it until it's back, and then it too needs a sync for the books that were first
   listed meanwhile.
 - A watcher notices an edit of stores.json, and pauses while that's invalid. After a file is refused,

@@ -138,6 +138,22 @@ A store that accepts `records` gets a whole `list` in place of a `price`.
 So the command has to be safe to repeat. `revision` only rises for a book and store. If a store may
 act on a request after the command has ended, pass it on, so that the store can ignore a late one.
 
+A `stet-exec` process supervises each command, and ends whatever that leaves running. If the supervisor
+is killed, the next sender kills what's left before it sends anything for that book and store. While one
+of those processes still holds the lock, which is descriptor 3, senders pass the pair over, and only kill
+it once it has run for 5 s longer than `timeout_seconds`. If one can't be killed, the attempt counts as
+unanswered, and the pair waits for it to end.
+
+Senders find those processes in /proc, by two resource limits that every process inherits. A command's
+soft limits on file size and data size (`ulimit -f` and `ulimit -d`) are set to a number above 2^61 that
+stands for its book and store. So closing descriptors, clearing variables or calling `setsid` doesn't
+hide a process. These can still escape, and then an older price may arrive last:
+
+- A process that has closed descriptor 3, and has both limits changed, as `sudo` may do. The outbox
+  leaves a lower limit as it is, so don't run senders with both of them set.
+- One that the next sender can't see in /proc, as when that runs in another container.
+- Work that's handed to something the command didn't start, such as a daemon or `at`.
+
 ## What's proved
 
 These rules hold for each book and store, after any sequence of files, syncs, prunes, attempts, lost
@@ -162,9 +178,8 @@ Those proofs take three things as given:
 - The store starts without the book, and only the outbox changes it there. So they don't cover a book
   that was already on sale, and it's only tested that `sync --all` restores lost listings.
 - The store carries out what it confirms, and acts only while its command runs.
-- A book and store have one delivery at a time. A lock sees to that, even if a sender is killed, but
-  that's only tested. It can fail if the `stet-exec` process that supervises a command is killed, and
-  an older price may then arrive last (bug 1 in REVIEWS.md).
+- A book and store have one delivery at a time. A lock sees to that, along with the killing of what an
+  earlier attempt left running. That's only tested, and has the limits that are listed above.
 
 The other proofs are each about one step, and not about a whole run. It's only tested that a command
 takes just the right steps, and gives them its options and the right store's settings from stores.json.
@@ -177,7 +192,7 @@ takes just the right steps, and gives them its options and the right store's set
 | Syncing a store | It first takes the lock that keeps other runs from collecting. It skips a book that `--only` or `--except` leaves out, or that's found in a partly queued file. The books are flushed to disk afterward. A dry run only reads and locks files | That every book is reached. That a sync or a dry run never sees part of a file, and that a sync lasts through crashes |
 | Pruning a book | Just its finished rows are removed, at the stores that were asked for, so repeating it removes nothing. The other rows, the revisions and the book's date stay as they were. Only `prune` does this, and it collects and sends nothing | The table that's printed, and that every book is reached. That a prune lasts through crashes, and loses nothing that other runs save meanwhile |
 | Saving a book | What's written reads back as the same book | That it goes to that book's file, and lasts |
-| Starting a command | The lock for that book and store is taken first, and the command gets a copy of it. The book is saved first, with that delivery in flight. A store that accepts `records` never gets a price by itself, unless that was already in flight | That each book and store have a lock of their own. The line that the command gets |
+| Starting a command | The lock for that book and store is taken first, and the command gets a copy of it. The book is saved first, with that delivery in flight. If one was in flight already, the search for its processes has succeeded first. A store that accepts `records` never gets a price by itself, unless that was already in flight | That each book and store have a lock of their own. That the search finds and ends those processes, and no others. The line that the command gets |
 | Recording its ending | A delivery is only confirmed if its command exited with 0, and only rejected if it exited with 65. No other store's queue changes | The reason that's recorded. Time limits, and processes that are left running |
 | Retrying | A pending change is due to be sent at once, unless the last attempt there got no answer. Then it's due within 10 minutes | The exact delays, and that senders get round to everything that's due |
 | A row of the table | CONFIRMED is the confirmed price or `-`, and a confirmed price has that listing's title. The last three columns are `-` only if there's nothing to show. A row is only hidden by `--store`, or if it's pruned | Their wording, that every other row is printed, and the lists of files |
@@ -192,8 +207,8 @@ the operating system.
 - Simulations add kills, power cuts, a kill and then a power cut, failing disks, a file that's
   replaced or comes due as it's taken, a run that's suspended, and several senders, syncs and
   prunes at once.
-- The scripts in test/ use real processes. They kill senders during deliveries, to see that a pair
-  stays locked, and send, sync and prune a large catalog.
+- The scripts in test/ use real processes. They kill senders and supervisors during deliveries, to see
+  that no older price arrives last, and send, sync and prune a large catalog.
 
 ## What's checked as it runs
 

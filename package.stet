@@ -2,8 +2,9 @@ stet 55 sha384:26ddffcae810c9e652173bd82c143449b901fbec22662ef3d37be99e9c436ea6b
 
 // All that this program may access. If its code needs more, stet check says what to add.
 limits src/main.stet
-  may read stores.json
+  // What a delivery has left running is found in /proc.
+  may read stores.json, /proc
   may edit inbox, accepted, refused, state
   // The operator chooses the delivery commands, in stores.json, which this program can't edit.
   may run anything
-  only src/commands may use programs
+  only src/commands, src/leftovers may use programs

@@ -4,9 +4,10 @@ import io
 import json { Json }
 import ./books { Outcome }
 import ./change_files { Isbn }
+import ./leftovers { Mark }
 import ./listings { Price }
 import ./pairs { Delivery }
-import ./stores { Store }
+import ./stores { Store, StoreName }
 
 // EX_DATAERR, from sysexits.h. A crash or a network error is unlikely to exit with it by accident.
 const rejected_code = 65
@@ -36,7 +37,25 @@ fn message(store: Str, isbn: Isbn, delivery: Delivery) -> Message {
   }
 }
 
-pub fn run(name: Str, store: Store, isbn: Isbn, delivery: Delivery, lock: io.Lock) -> Outcome {
+// `is_repeat` says that an earlier attempt got no answer, and so may have left something running.
+pub fn run(
+  name: StoreName,
+  store: Store,
+  isbn: Isbn,
+  delivery: Delivery,
+  lock: io.Lock,
+  is_repeat: Bool,
+) -> Outcome {
+  // The command is marked as this pair's. Before a repeat, whatever has that mark is ended.
+  claim before exec.run_streaming(_, started, _, _, _, _) {
+    any Mark.of(book, at) returned mark {
+      book == isbn
+        and at == name
+        and Mark.limits(mark) returned started.limits
+        and (not is_repeat or Mark.end_processes(mark, 0s) returned _)
+    }
+  }
+
   // The command is only started as a tree of processes that holds a copy of the lock.
   claim before exec.run_streaming(_, started, _, _, _, _) {
     started.group is :tree(_)
@@ -54,6 +73,11 @@ pub fn run(name: Str, store: Store, isbn: Isbn, delivery: Delivery, lock: io.Loc
     == ((any execute(_, _, _) returned ended { ended.status is :exited(65) })
       or any execute(_, _, _) failed problem { problem.result.status is :exited(65) })
 
+  mark = Mark.of(isbn, name) catch e { return :no_answer("{e}") }
+  if is_repeat {
+    _ = mark.end_processes(age: 0s) catch e { return :no_answer("{e}") }
+  }
+
   :ok(lock_copy) = Exec.from_file(lock.file, 0)
     else return :no_answer("the lock couldn't be passed to the command")
 
@@ -62,6 +86,7 @@ pub fn run(name: Str, store: Store, isbn: Isbn, delivery: Delivery, lock: io.Loc
     // started have ended. Otherwise one of them could deliver an old price after the next sender's.
     group: :tree(1s),
     extra_fds: [lock_copy.id()],
+    limits: mark.limits(),
     input_permit: exec.any_input(),
   }
 

@@ -44,6 +44,13 @@ pub fn lock_pair(isbn: Isbn, store: StoreName) -> io.Lock? {
   io.lock(lock_path(isbn, store), 0s) catch io.Error { reason: :busy, .. } { return none }
 }
 
+// Returns a name for a pair's lock that no other outbox on this machine has.
+pub fn lock_identity(isbn: Isbn, store: StoreName) -> Text {
+  path = lock_path(isbn, store)
+  file = io.stat(path) else fail io.error(path, :missing)
+  "{file.device} {file.inode} {isbn} {store}"
+}
+
 pub fn list_books() -> List<Isbn> {
   names = io.list_names("state/books") catch io.Error { reason: :missing, .. } { return [] }
   names.filter_map(name => book_named(name))

@@ -10,6 +10,7 @@ import ./change_files { Isbn, parse_isbn }
 import ./commands
 import ./folder
 import ./intake
+import ./leftovers
 import ./pairs
 import ./prunes
 import ./sender
@@ -20,7 +21,7 @@ import ./watcher
 
 // The claims on `deliver_next` cover every delivery, because there's no other way to make one.
 claim never uses commands.run except [sender.deliver_next]
-claim never uses programs except [commands.run]
+claim never uses programs except [commands.run, leftovers.Mark.end_processes]
 
 // Nor is there another way to record one as confirmed or rejected.
 claim never uses books.Book.finish except [sender.deliver_next]
