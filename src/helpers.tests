@@ -4,6 +4,7 @@ import server/scenarios { main_host, read_file, write_file }
 import ./books { Book }
 
 pub const novel = "9787020002207"
+pub const satire = "9787020024759"
 pub const trilogy = "9787536692930"
 
 pub const stores_json = """
@@ -20,6 +21,10 @@ pub fn price(isbn: Str, amount: Str) -> Text {
 }
 
 pub fn withdraw(isbn: Str) -> Text { "\{\"action\":\"withdraw\",\"isbn\":\"{isbn}\"}" }
+
+pub fn only_at(store: Str, change: Str) -> Text {
+  change.replace("}", ",\"stores\":[\"{store}\"]}")
+}
 
 // Drops a file in the inbox, dated this long ago.
 pub fn drop(name: Str, changes: [Text], age: Duration = 0s) {

@@ -54,6 +54,10 @@ pub fn Sender.schedule(edit self, isbn: Isbn, book: Book) {
 
 // Visits pairs until none are left or the time is up. Returns false if any visit went wrong.
 pub fn Sender.work_for(edit self, time: Duration) -> Bool {
+  // No other run can keep it waiting for more than a few seconds at a time.
+  claim before io.update(_, _, wait, _) { wait <= 5s }
+  claim before io.lock(_, wait, _) { wait <= 5s }
+
   began = Clock.monotonic()
   var all_confirmed = true
   while not tasks.is_canceled() and Clock.monotonic() - began < time {

@@ -4,7 +4,10 @@ import json
 import sim
 import tasks
 import server/scenarios { main_host, read_file, run_command, start_command, wait, write_file }
-import ./helpers { drop, list, novel, price, saved_book, stores_json, trilogy, withdraw }
+import ./helpers {
+  drop, list, novel, only_at, price, satire, saved_book, stores_json, trilogy, withdraw,
+}
+import ./intake
 import ./main as outbox
 
 port Shops {
@@ -345,6 +348,103 @@ test "wherever another run is suspended, a watcher delivers the other books" wit
     expect has_delivered != false
     if operation == 240 { expect has_delivered is none }  // So no operation was left out.
   })
+}
+
+fn is_any_run_collecting() -> Bool {
+  main_host().run_function(() => {
+    _ = intake.lock(0s) catch _ { return true }
+    false
+  })
+}
+
+fn at_dangdang(isbn: Str) -> Text? { copy Shops.shown.get(("dangdang", isbn)) }
+
+// Each of these runs saves the novel, in fewer than this many file operations.
+table Run | command: Str                                 | operations: Int {
+  send    | "send --store jd"                            | 200
+  collect | "collect"                                    | 200
+  sync    | "sync --store jd --all --only 9787020002207" | 130
+  prune   | "prune"                                      | 80
+}
+
+// Starts a sender for dangdang while another run is suspended, and just after two files have come.
+fn start_beside_suspended_run(command: Str) -> scenarios.HostProcess {
+  is_collecting = is_any_run_collecting()
+  drop("sale.json", [price(novel, "49")])
+  drop("satire.json", [list(satire, "39")])
+  sender = start_command("{command} --store dangdang")
+  wait(8s)
+  if command == "send" and is_collecting {
+    expect sender.exit_code() is none  // It waits its turn.
+    return sender
+  }
+
+  expect at_dangdang(trilogy) == "93.00"
+  if not is_collecting {
+    is_passed_over = at_dangdang(novel) != "49.00"
+    expect at_dangdang(satire) == "39.00"
+      and sender.stderr().contains("passed over") == is_passed_over
+    if command == "send" {
+      expect sender.exit_code() == if is_passed_over { 1 } else { 0 }
+    }
+  }
+
+  sender
+}
+
+fn check_suspended_anywhere(run: Run) {
+  with_shops(() => {
+    first = [list(novel, "59.70"), only_at("dangdang", list(trilogy, "93"))]
+    drop("new.json", first, age: 1h)
+    if run is :prune {
+      drop("recall.json", [only_at("jd", withdraw(novel))], age: 1m)
+    }
+
+    expect run_command(if run is :sync { "send --store jd" } else { "collect" }).exit_code == 0
+    if run is :collect { drop("early.json", [price(novel, "55")], age: 1m) }
+
+    (operation, command) = (each(1..=run.operations), each("watch", "send"))
+    (result, started) = sim.pause_at_file_operation(
+      operation,
+      1m,
+      () => run_command(run.command),
+      _ => start_beside_suspended_run(command),
+    )
+
+    expect result.exit_code == 0
+    if operation == run.operations { expect started is none }  // So no operation was left out.
+    sender = started else return
+
+    // Once that run is resumed, nothing has been lost.
+    if command == "send" {
+      expect sender.wait_for_exit(1m) is not none and run_command("send").exit_code == 0
+    }
+
+    expect scenarios.becomes_true(15s, () => {
+      [novel, satire, trilogy].map(isbn => at_dangdang(isbn) else "-")
+        == ["49.00", "39.00", "93.00"]
+    })
+  })
+}
+
+test "wherever a send is suspended, it holds up only its own book" with scenarios {
+  set_time_limit(120s)
+  check_suspended_anywhere(:send)
+}
+
+test "wherever a collect is suspended, it holds up only its own book and the inbox" with scenarios {
+  set_time_limit(120s)
+  check_suspended_anywhere(:collect)
+}
+
+test "wherever a sync is suspended, it holds up only its own book and the inbox" with scenarios {
+  set_time_limit(120s)
+  check_suspended_anywhere(:sync)
+}
+
+test "wherever a prune is suspended, it holds up only its own book" with scenarios {
+  set_time_limit(120s)
+  check_suspended_anywhere(:prune)
 }
 
 test "a watcher pauses while the list of stores is invalid, and then uses the new one"

@@ -6,10 +6,9 @@ import tasks
 import server/scenarios {
   CommandResult, main_host, read_file, remove_file, run_command, start_command, wait, write_file,
 }
-import ./helpers { drop, files_in, list, novel, price, saved_book, stores_json, trilogy, withdraw }
+import ./helpers { drop, files_in, list, novel, only_at, price, satire, saved_book, stores_json, trilogy, withdraw }
 import ./main as outbox
 
-const satire = "9787020024759"
 const heading_alone = "ISBN  TITLE  WHY  CHANGE\n"
 
 port Shops {
@@ -51,8 +50,6 @@ fn send(changes: [Text]) {
   drop("change.json", changes, age)
   _ = run_command("send")
 }
-
-fn only_at(store: Str, change: Str) -> Text { change.replace("}", ",\"stores\":[\"{store}\"]}") }
 
 // Two books are on sale at dangdang and jd, and then tmall is added.
 fn with_catalog(scene: fn()) {

@@ -31,6 +31,10 @@ type Watcher {
 
 // Runs until the task is canceled.
 pub fn run(stores: Stores, only_store: StoreName?) {
+  // No other run can keep it waiting for more than a few seconds at a time, even as it collects.
+  claim before io.update(_, _, wait, _) { wait <= 5s }
+  claim before io.lock(_, wait, _) { wait <= 5s }
+
   // The watch begins before the first scan, so that no change can fall between the two.
   var watcher = Watcher {
     changes: file_watch.watch_tree("state/books", []),
