@@ -1,7 +1,9 @@
 # Notes
 
 ## Open questions about the spec
-None.
+- Should a sync give up on a book that a suspended run is holding? For now it waits, and keeps its turn
+  so that rule 13 holds. So `send` waits behind it, as it would behind a suspended sync, which is an
+  exception to rule 17. Watchers go on delivering.
 
 ## Rules that must always hold
 1. Once a store has confirmed everything, it shows the listing that it would show had every change
@@ -29,6 +31,7 @@ None.
     finishes the job.
 16. A prune changes only which rows the status shows. Revisions go on rising, an older file is still
     out of date, and the book still counts as withdrawn there, so rule 10 keeps a sync from listing it.
+17. Trouble with one book never keeps the other queued books from being sent.
 
 ## Other rules
 - A file's stated date says what's older. Dates are compared for each book, whichever stores the
@@ -69,10 +72,13 @@ None.
   those books are queued for it even after that.
   Nothing is sent to it until it's back, and then it too needs a sync for the books that were first
   listed meanwhile.
-- A watcher notices an edit of stores.json, and pauses while that's invalid. After a file is refused,
-  it leaves the inbox for 10 seconds.
+- A watcher notices an edit of stores.json, and pauses while that's invalid. After a file is refused or
+  has to wait for a book, it leaves the inbox for 10 seconds.
 - One run collects or syncs at a time, and none does during a dry run. `collect`, `send` and `sync`
   wait their turn, but a watcher goes on delivering.
+- If a book comes to be held just as its file is taken, that file is listed as being collected, and all
+  later files wait behind it.
+- A watcher reports a held book once, and then tries it about every second.
 - One sender shares its time about equally among the stores that have something pending.
 - Each listing or withdrawal that a sync queues takes the next revision, and from then on is treated
   as an editor's. A sync has no date, so it makes no file out of date.

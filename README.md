@@ -50,6 +50,13 @@ sender finishes its current delivery. Run all senders as one user on one machine
 folder on one disk. Editors need to write to inbox/ and refused/, and shouldn't be able to write
 anything else.
 
+A run holds a book while it saves it, so one that's suspended, as by Ctrl-Z, may hold it for long. After
+3 s a sender says that it has passed that book over, and delivers the others. A watcher comes back to it,
+and `send` exits with 1. If a store's answer couldn't be saved, that change is sent again. A new file that
+names the book stays in the inbox, as do later ones that share a book with it. `collect`, `sync` and
+`prune` wait for the book. And `collect`, `send` and `sync` wait for any other run that's collecting or
+syncing, even a suspended one.
+
 ## For editors
 
 A file is UTF-8 JSON, and its name ends in .json. It's accepted or refused as a whole, and goes to
@@ -195,6 +202,7 @@ takes just the right steps, and gives them its options and the right store's set
 | Starting a command | The lock for that book and store is taken first, and the command gets a copy of it. The book is saved first, with that delivery in flight. If one was in flight already, the search for its processes has succeeded first. A store that accepts `records` never gets a price by itself, unless that was already in flight | That each book and store have a lock of their own. That the search finds and ends those processes, and no others. The line that the command gets |
 | Recording its ending | A delivery is only confirmed if its command exited with 0, and only rejected if it exited with 65. No other store's queue changes | The reason that's recorded. Time limits, and processes that are left running |
 | Retrying | A pending change is due to be sent at once, unless the last attempt there got no answer. Then it's due within 10 minutes | The exact delays, and that senders get round to everything that's due |
+| Waiting for other runs | A watcher never asks to wait over 5 s at a time for a book, a pair or its turn to collect. Nor does `send`, once it has collected | That the other books are then sent, and that the held one and its files follow later |
 | A row of the table | CONFIRMED is the confirmed price or `-`, and a confirmed price has that listing's title. The last three columns are `-` only if there's nothing to show. A row is only hidden by `--store`, or if it's pruned | Their wording, that every other row is printed, and the lists of files |
 
 The proofs cover calls that return. They don't rule out a panic, and they trust Stet's libraries and
@@ -208,7 +216,7 @@ the operating system.
   replaced or comes due as it's taken, a run that's suspended, and several senders, syncs and
   prunes at once.
 - The scripts in test/ use real processes. They kill senders and supervisors during deliveries, to see
-  that no older price arrives last, and send, sync and prune a large catalog.
+  that no older price arrives last. They suspend a sender, and send, sync and prune a large catalog.
 
 ## What's checked as it runs
 

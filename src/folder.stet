@@ -14,6 +14,16 @@ pub Damaged is Shown {
   fn text(self) -> LogLine { system.unquoted_line("{@file}: {@reason}") }
 }
 
+// Another run is in the middle of saving this book, and has been for too long.
+pub data Held { isbn: Isbn }
+
+pub Held is Shown {
+  fn text(self) -> LogLine { "another run is holding {@isbn}" }
+}
+
+// How long a sender waits for a book. A save takes milliseconds, unless its run is suspended.
+pub const patience = 3s
+
 pub fn create() {
   io.make_folders("inbox")
   io.make_folders("state/books")
@@ -80,17 +90,43 @@ pub fn load_book(isbn: Isbn) -> Book {
   decode_book(isbn, saved)
 }
 
-// Changes a book durably. Other processes wait for this, but only for as long as the save takes.
-// `change` may be called more than once, and its last result is returned.
-pub fn update_book<R: Owned, E>(isbn: Isbn, change: readonly fn(edit Book) -> R fails E) -> R {
+// Changes a book durably, and holds it meanwhile. Fails with Held if another run still has it after
+// `wait`. `change` may be called more than once, and its last result is returned.
+pub fn update_book<R: Owned, E>(
+  isbn: Isbn,
+  wait: Duration,
+  change: readonly fn(edit Book) -> R fails E,
+) -> R {
+  claim before io.update(_, _, limit, _) { limit == wait }
+
   var outcome: R? = none
-  io.update(book_path(isbn), saved => {
+  io.update(book_path(isbn), wait: wait, saved => {
     var book = decode_book(isbn, saved)
     outcome = change(edit book)
     encode_book(book)
-  })
+  }) catch io.Error { reason: :busy, .. } {
+    fail Held { isbn }
+  }
 
   take outcome else panic("an update that succeeds has called its function")
+}
+
+// Returns the books that may be held, far more quickly than `is_held` could try each one. A save
+// has a hidden file that's named after its book, and one that was killed leaves that behind.
+pub fn books_being_saved() -> Set<Isbn> {
+  hidden = io.list_names("state/books").filter(name => name.starts_with("."))
+  Set.of(hidden.filter_map(name => Isbn.of(name[1..].cut('.').0)))
+}
+
+data NothingToSave {}
+
+// Whether another run holds the book for all of `wait`. Any other trouble is left for its update.
+pub fn is_held(isbn: Isbn, wait: Duration) -> Bool {
+  io.update(book_path(isbn), wait: wait, _ => fail NothingToSave {}) catch e {
+    return e is io.Error(io.Error { reason: :busy, .. })
+  }
+
+  false
 }
 
 // One bad file doesn't stop the other books.

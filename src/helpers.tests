@@ -1,6 +1,6 @@
 // What the tests of the whole program share.
 import json
-import server/scenarios { main_host, read_file, write_file }
+import server/scenarios { CommandResult, main_host, read_file, write_file }
 import ./books { Book }
 
 pub const novel = "9787020002207"
@@ -40,4 +40,9 @@ pub fn saved_book(isbn: Str) -> Book {
 pub fn files_in(folder: Str) -> List<Text> {
   paths = main_host().edit_disk(disk => disk.files.keys())
   paths.filter_map(path => copy path.strip_prefix("{folder}/")).sorted()
+}
+
+// A simulation may suspend a run for seconds as it saves a book. Nothing else excuses a failure.
+pub fn did_all_it_could(result: CommandResult) -> Bool {
+  result.exit_code == if result.stderr.contains("another run is holding") { 1 } else { 0 }
 }

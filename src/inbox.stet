@@ -1,13 +1,13 @@
 // Looks at what editors have dropped in the inbox, and changes nothing.
 import file_details
 import io
-import ./change_files
+import ./change_files { Isbn }
 
 // A file that's invalid may only be incomplete, so it has to be left alone for this long before
 // it's refused. The system can't always tell whether another user or machine has it open.
 const settling_time = 10s
 
-pub type Readiness = due(date: Moment) | invalid | waiting(reason: Text)
+pub type Readiness = due(date: Moment, books: List<Isbn>) | invalid | waiting(reason: Text)
 
 pub data Arrival { name: Text, readiness: Readiness }
 
@@ -32,7 +32,12 @@ pub fn survey() -> List<Arrival> {
     arrivals.push(Arrival { name, readiness })
   }
 
-  arrivals.sort_by(arrival => if arrival.readiness is :due(date) { date } else { Moment.epoch() })
+  arrivals.sort_by(arrival => if arrival.readiness is :due(date, _) {
+    date
+  } else {
+    Moment.epoch()
+  })
+
   arrivals
 }
 
@@ -50,7 +55,11 @@ fn inspect(inbox: io.Folder, name: Str, now: Moment) -> Readiness {
   }
 
   // If a mistyped year were taken now, every later change to those books would be out of date.
-  if file.date > now { :waiting("it's dated {file.date}") } else { :due(file.date) }
+  if file.date > now {
+    :waiting("it's dated {file.date}")
+  } else {
+    :due(file.date, file.edits.keys())
+  }
 }
 
 fn may_be_incomplete(inbox: io.Folder, name: Str) -> Bool {

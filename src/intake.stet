@@ -27,15 +27,41 @@ pub type Unfinished { plan: Plan, changes: ChangeFile }
 // collection, and not at all unless there's a file to judge.
 type Accepted { digests: Set<Text>? = none }
 
+// What keeps files in the inbox during one collection.
+type Holdups {
+  // It's only listed once there's a file to take.
+  being_saved: Set<Isbn>? = none,
+  // The books of the files that were left, each with the held book that it's waiting for.
+  behind: Map<Isbn, Isbn> = Map(),
+}
+
 const lock_path: Path = "state/intake.lock"
 const plan_path: Path = "state/plan.json"
 pub const books_path: Path = "state/books"
 
-// Takes every file that's ready. Returns false if any was refused, or couldn't be moved. If
-// another run is still collecting after `wait`, the inbox is left to that one.
-pub fn collect(stores: [StoreName], wait: Duration) -> Bool {
-  held = lock(wait) catch io.Error { reason: :busy, .. } { return true }
-  collect_holding(held, stores)
+// `held_book` is one that another run was holding, so that a file had to wait.
+pub data Collection { all_accepted: Bool = true, held_book: Isbn? = none }
+
+// Returns false if a file was refused, couldn't be moved, or has to wait for a book.
+pub fn Collection.is_complete(self) -> Bool { @all_accepted and @held_book is none }
+
+// Takes every file that's ready, and whose books no other run is holding. If another run is still
+// collecting after `wait`, the inbox is left to that one.
+pub fn collect(stores: [StoreName], wait: Duration) -> Collection {
+  held = lock(wait) catch io.Error { reason: :busy, .. } { return Collection {} }
+  collect_holding(held, stores, folder.patience)
+}
+
+// Takes every file that's ready, however long that takes. It waits for a book between turns, so
+// that no sender waits behind it. Returns false if a file was refused, or couldn't be moved.
+pub fn collect_all(stores: [StoreName]) -> Bool {
+  var all_accepted = true
+  loop {
+    collection = collect(stores, wait: forever)
+    if not collection.all_accepted { all_accepted = false }
+    isbn = collection.held_book else return all_accepted
+    _ = folder.is_held(isbn, wait: forever)
+  }
 }
 
 // Keeps other runs from collecting or syncing, until it's dropped.
@@ -53,21 +79,41 @@ pub fn between_collections<R: Owned, E>(look: fn() -> R fails E) -> R {
   look()
 }
 
-// Collects for a caller that has called `lock`.
-pub fn collect_holding(_lock: io.Lock, stores: [StoreName]) -> Bool {
-  if unfinished_plan() is some(plan) { carry_out(plan) }
+// Collects for a caller that has called `lock`, and waits up to `book_wait` for each book.
+pub fn collect_holding(_lock: io.Lock, stores: [StoreName], book_wait: Duration) -> Collection {
+  claim before io.update(_, _, wait, _) { wait <= book_wait }
+
+  var collection = Collection {}
+  collection.take_files(stores, book_wait) catch folder.Held(held) {
+    Log.line("can't finish collecting yet: {held}")
+    collection.held_book = held.isbn
+  }
+
+  collection
+}
+
+fn Collection.take_files(edit self, stores: [StoreName], book_wait: Duration) {
+  if unfinished_plan() is some(plan) { carry_out(plan, book_wait) }
 
   taken = io.Folder.open_to_edit("state/taken")
-  var accepted = Accepted {}, all_accepted = true
+  var accepted = Accepted {}
   for name in taken.list_names() {
     // The run that moved it here may have been killed before the move reached the disk.
     taken.sync()
     io.sync("inbox")
-    if not accept_or_refuse(taken, name, stores, edit accepted) { all_accepted = false }
+    if not accept_or_refuse(taken, name, stores, book_wait, edit accepted) { @all_accepted = false }
   }
 
+  var holdups = Holdups {}
   for arrival in inbox.survey() {
     if arrival.readiness is :waiting(_) { continue }
+
+    // If it were taken now, all the later files would have to wait with it.
+    if arrival.readiness is :due(_, isbns) and holdups.find(isbns, book_wait) is some(held) {
+      Log.line("left {arrival.name} in the inbox: {folder.Held { isbn: held }}")
+      @held_book = held
+      continue
+    }
 
     // A run may have been killed before its refusal reached the disk. After a power cut, that file
     // would be judged again, against the books as this one leaves them.
@@ -76,14 +122,29 @@ pub fn collect_holding(_lock: io.Lock, stores: [StoreName]) -> Bool {
       if e.reason is :missing { continue }  // Its editor has taken it back.
       if e.reason is not :denied { fail e }
       Log.line("can't take {e}")
-      all_accepted = false
+      @all_accepted = false
       continue
     }
 
-    if not accept_or_refuse(taken, arrival.name, stores, edit accepted) { all_accepted = false }
+    if not accept_or_refuse(taken, arrival.name, stores, book_wait, edit accepted) {
+      @all_accepted = false
+    }
+  }
+}
+
+// Returns the held book that the next file has to wait for, if there is one. A file never overtakes
+// one that it shares a book with, since that would then be out of date.
+fn Holdups.find(edit self, isbns: [Isbn], book_wait: Duration) -> Isbn? {
+  if @being_saved is none { @being_saved = folder.books_being_saved() }
+  held = if isbns.first_where(isbn => @behind.has(isbn)) is some(common) {
+    copy @behind[common]
+  } else {
+    suspects = isbns.filter(isbn => @being_saved?.has(isbn) == true)
+    copy try suspects.first_where(isbn => folder.is_held(isbn, book_wait))
   }
 
-  all_accepted
+  for isbn in isbns { @behind[isbn] = held }
+  held
 }
 
 // The file is read again here, because it may have been replaced since the survey.
@@ -91,14 +152,15 @@ fn accept_or_refuse(
   taken: io.Folder,
   name: Str,
   stores: [StoreName],
+  book_wait: Duration,
   edit accepted: Accepted,
 ) -> Bool {
   // None of a file is queued until all of it has been checked, and none if it's refused.
-  claim before carry_out(plan) { check(plan) returned _ }
+  claim before carry_out(plan, _) { check(plan) returned _ }
   claim not (carry_out called and refuse called)
 
   // Nor is it queued if it was found among the accepted.
-  claim before carry_out(plan) { Accepted.has(_, plan.file) returned false }
+  claim before carry_out(plan, _) { Accepted.has(_, plan.file) returned false }
 
   // A file isn't let go of until it has been accepted, now or earlier, or is among the refused.
   claim before io.Folder.remove(_, _, _) {
@@ -134,7 +196,7 @@ fn accept_or_refuse(
       return false
     }
 
-    carry_out(plan)
+    carry_out(plan, book_wait)
     accepted.add(file)
   }
 
@@ -232,10 +294,10 @@ pub fn Unfinished.applied_to(self, isbn: Isbn, book: Book) -> Book {
   }
 }
 
-fn carry_out(plan: Plan) {
+fn carry_out(plan: Plan, book_wait: Duration) {
   // The plan is on the disk before any book changes, and stays until all of them are there too.
-  claim before folder.update_book(_, _) { io.save(plan_path, _, _) returned _ }
-  claim before folder.update_book(_, _) { io.sync never called }
+  claim before folder.update_book(_, _, _) { io.save(plan_path, _, _) returned _ }
+  claim before folder.update_book(_, _, _) { io.sync never called }
   claim before io.remove(_, _) {
     io.sync(books_path) returned _ and folder.update_book never failed
   }
@@ -246,7 +308,7 @@ fn carry_out(plan: Plan) {
   io.save(plan_path, json.encode(plan))
 
   for isbn, edits in changes.edits {
-    folder.update_book(isbn, (edit book) => {
+    folder.update_book(isbn, book_wait, (edit book) => {
       book = book.with_edits(plan.file, changes.date, edits, plan.stores) catch refusal {
         fail damaged_plan("{isbn}: {refusal}")
       }

@@ -93,7 +93,7 @@ fn Command.named_stores(self) -> List<StoreName> {
 fn run(command: Command, stores: Stores) -> Bool {
   if command is not :status(_) | :sync(Sync { dry_run: true, .. }) { folder.create() }
   match command {
-    :collect => intake.collect(stores.keys(), wait: forever)
+    :collect => intake.collect_all(stores.keys())
     :send(filter) => until_signal(() => sender.send_once(stores, filter.store))
     :watch(filter) => until_signal(() => {
       watcher.run(stores, filter.store)

@@ -41,5 +41,5 @@ fn prune_book(isbn: Isbn, only_store: StoreName?) -> List<StoreName> {
   if seen.prune(only_store).is_empty() { return [] }
 
   // Another run may have changed the book since, so it's judged again.
-  folder.update_book(isbn, (edit book) => book.prune(only_store))
+  folder.update_book(isbn, forever, (edit book) => book.prune(only_store))
 }

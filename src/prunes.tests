@@ -3,7 +3,7 @@ import io
 import sim
 import tasks
 import server/scenarios { CommandResult, main_host, run_command, start_command, wait, write_file }
-import ./helpers { drop, list, novel, saved_book, stores_json, trilogy, withdraw }
+import ./helpers { did_all_it_could, drop, list, novel, saved_book, stores_json, trilogy, withdraw }
 import ./main as outbox
 
 const nothing_removed = "ISBN  STORE\nrows removed: 0\n"
@@ -177,10 +177,11 @@ test "two prunes and two senders at once remove each row once, when it's finishe
     expect run_command("collect").exit_code == 0
     commands = ["send", "prune", "prune", "send"]
     results = simulate(only: [], () => tasks.map_index(4, at => run_command(commands[at])))
-    expect results.all(result => result.exit_code == 0)
+    expect results.all(result => did_all_it_could(result))
 
     removed = results.flat_map(result => removed_in(result))
     expect (removed + shown_rows()).sorted() == all_rows
+    if results.any(result => result.exit_code == 1) { expect run_command("send").exit_code == 0 }
     expect (removed + removed_in(run_command("prune"))).sorted() == all_rows
   })
 }
@@ -213,7 +214,11 @@ test "wherever a prune is suspended, books that are listed meanwhile keep their 
 
     expect result.exit_code == 0
     if operation == 100 { expect sender is none }  // So no operation was left out.
-    if sender is some(started) { expect started.wait_for_exit(1m) == 0 and has_new_edition() }
+    started = sender else return
+    exit_code = started.wait_for_exit(1m) else panic("nothing is suspended now")
+    expect did_all_it_could(CommandResult { exit_code, stderr: started.stderr() })
+    if exit_code == 1 { expect run_command("send").exit_code == 0 }
+    expect has_new_edition()
   })
 }
 

@@ -21,7 +21,9 @@ pub type Sender {
   pace: Pace,
   agenda: Agenda = Agenda.new(),
   // The pairs that were locked when their turn came.
-  passed_over: List<(Isbn, StoreName)> = [],
+  locked: List<(Isbn, StoreName)> = [],
+  // The books that another run was holding. They aren't waited for, or reported, a second time.
+  held_books: Set<Isbn> = Set(),
 }
 
 pub fn Sender.new(stores: Stores, only_store: StoreName?, pace: Pace) -> Sender {
@@ -62,28 +64,33 @@ pub fn Sender.work_for(edit self, time: Duration) -> Bool {
   var all_confirmed = true
   while not tasks.is_canceled() and Clock.monotonic() - began < time {
     (isbn, name) = @agenda.take_next() else break
-    if not @visit(isbn, name) { all_confirmed = false }
+    if not @visit(isbn, name, was_locked: false) { all_confirmed = false }
   }
 
-  // This is slow, so it's left until most of the other senders' deliveries have ended.
-  for (isbn, name) in replace(edit @passed_over, []) {
-    is_freed = @end_overdue_delivery(isbn, name) catch e {
-      if not tasks.is_canceled() { Log.line("{isbn} {name}: {e}") }
-      all_confirmed = false
-      continue
-    }
-
-    if is_freed and not @visit(isbn, name) { all_confirmed = false }
+  // Checking on these is slow, so it's left until most of the other senders' deliveries have ended.
+  for (isbn, name) in replace(edit @locked, []) {
+    if not @visit(isbn, name, was_locked: true) { all_confirmed = false }
   }
 
   all_confirmed
 }
 
-fn Sender.visit(edit self, isbn: Isbn, name: StoreName) -> Bool {
+fn Sender.visit(edit self, isbn: Isbn, name: StoreName, was_locked: Bool) -> Bool {
   store = @stores.get(name) else return true  // The operator has just removed it.
+  if @held_books.has(isbn) and folder.is_held(isbn, wait: 0s) { return false }
+  @held_books.swap_remove(isbn)
+
   began = Clock.monotonic()
-  is_confirmed = @drain(isbn, name, store) catch e {
-    Log.line("{e}")
+  is_confirmed = {
+    if was_locked and not free_pair(isbn, name, store) { true } else { @drain(isbn, name, store) }
+  } catch e {
+    if e is folder.Held(_) {
+      @held_books.add(isbn)
+      Log.line("passed over {isbn}: another run is holding it")
+    } else if not tasks.is_canceled() {
+      Log.line("{e}")
+    }
+
     false
   }
 
@@ -91,17 +98,17 @@ fn Sender.visit(edit self, isbn: Isbn, name: StoreName) -> Bool {
   is_confirmed
 }
 
-// A process that outlives its supervisor may keep a pair locked, with nobody to enforce its time
-// limit. Returns false if there's none that has run for too long.
-fn Sender.end_overdue_delivery(self, isbn: Isbn, name: StoreName) -> Bool {
-  if folder.load_book(isbn).in_flight(name) is none { return false }
-  store = @stores.get(name) else return false
+// Checks on a pair that was locked. A process that outlives its supervisor may keep it so, with
+// nobody to enforce its time limit. Returns true if one had run for too long, and has been ended.
+fn free_pair(isbn: Isbn, name: StoreName, store: Store) -> Bool {
+  if not folder.load_book(isbn).is_pending(name) { return false }
+  if folder.is_held(isbn, folder.patience) { fail folder.Held { isbn } }
   Mark.of(isbn, name).end_processes(Duration.from_seconds(store.timeout_seconds) + time_to_stop)
 }
 
 // Trouble with the inbox doesn't stop the deliveries.
 pub fn collect(stores: Stores, wait: Duration) -> Bool {
-  intake.collect(stores.keys(), wait) catch e {
+  intake.collect(stores.keys(), wait).is_complete() catch e {
     if not tasks.is_canceled() { Log.line("can't collect: {e}") }
     false
   }
@@ -114,9 +121,8 @@ fn Sender.drain(edit self, isbn: Isbn, name: StoreName, store: Store) -> Bool {
   // This looks again after each unlocking. So if another sender queued a change, and passed the
   // pair over because it was locked, that change isn't left behind.
   while not tasks.is_canceled() and folder.load_book(isbn).is_due(name, @pace, Clock.now()) {
-    // A signal doesn't interrupt a delivery, which has its store's time limit.
-    outcome = tasks.uncanceled(forever, () => deliver_next(isbn, name, store, @pace)) else {
-      @passed_over.push((isbn, name))
+    outcome = deliver_next(isbn, name, store, @pace) else {
+      @locked.push((isbn, name))
       break
     }
 
@@ -163,15 +169,28 @@ fn deliver_next(isbn: Isbn, name: StoreName, store: Store, pace: Pace) -> Outcom
   lock = try folder.lock_pair(isbn, name)
   is_repeat = folder.load_book(isbn).in_flight(name) is not none
   delivery = try record_attempt(isbn, name, store, pace)
-  outcome = commands.run(name, store, isbn, delivery, lock, is_repeat)
 
-  now = Clock.now()
-  if not folder.update_book(isbn, (edit book) => book.finish(name, delivery, outcome, now)) {
-    fail folder.Damaged {
-      file: "state/books/{isbn}.json",
-      reason: "it was replaced during a delivery",
+  // A signal doesn't interrupt a delivery, which has its store's time limit.
+  outcome = tasks.uncanceled(forever, () => {
+    ended = commands.run(name, store, isbn, delivery, lock, is_repeat)
+
+    now = Clock.now()
+    is_recorded = folder.update_book(isbn, folder.patience, (edit book) => {
+      book.finish(name, delivery, ended, now)
+    }) catch folder.Held(held) {
+      Log.line("{isbn} {name}: the answer wasn't saved, so the change will be sent again")
+      fail held
     }
-  }
+
+    if not is_recorded {
+      fail folder.Damaged {
+        file: "state/books/{isbn}.json",
+        reason: "it was replaced during a delivery",
+      }
+    }
+
+    ended
+  })
 
   ending = match outcome {
     :confirmed => "confirmed"
@@ -195,7 +214,7 @@ fn record_attempt(isbn: Isbn, name: StoreName, store: Store, pace: Pace) -> Deli
   }
 
   now = Clock.now()
-  folder.update_book(isbn, (edit book) => {
+  folder.update_book(isbn, folder.patience, (edit book) => {
     if book.is_due(name, pace, now) { book.start(name, store.accepts) } else { none }
   })
 }

@@ -92,7 +92,7 @@ fn inbox_rows() -> List<List<Text>> {
   inbox.survey().map(arrival => [
     arrival.name,
     match arrival.readiness {
-      :due(_) => "it's yet to be collected"
+      :due(_, _) => "it's yet to be collected"
       :invalid => "it's invalid"
       :waiting(reason) => reason
     },

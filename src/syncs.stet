@@ -66,7 +66,7 @@ fn queue(request: Request, stores: [StoreName]) -> Report {
 
   // It's held to the end, so that no file is collected between one book and the next.
   lock = intake.lock(forever)
-  is_collected = intake.collect_holding(lock, stores) catch e {
+  is_collected = intake.collect_holding(lock, stores, book_wait: forever).is_complete() catch e {
     Log.line("can't collect: {e}")
     false
   }
@@ -119,7 +119,7 @@ fn queue_book(request: Request, isbn: Isbn) -> Row? {
   if request.apply(isbn, edit seen) is none { return none }
 
   // A sender may have changed the book since, so it's judged again.
-  folder.update_book(isbn, (edit book) => request.apply(isbn, edit book))
+  folder.update_book(isbn, forever, (edit book) => request.apply(isbn, edit book))
 }
 
 fn Request.covers(self, isbn: Isbn) -> Bool {

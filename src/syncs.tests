@@ -6,7 +6,9 @@ import tasks
 import server/scenarios {
   CommandResult, main_host, read_file, remove_file, run_command, start_command, wait, write_file,
 }
-import ./helpers { drop, files_in, list, novel, only_at, price, satire, saved_book, stores_json, trilogy, withdraw }
+import ./helpers {
+  drop, files_in, list, novel, only_at, price, satire, saved_book, stores_json, trilogy, withdraw,
+}
 import ./main as outbox
 
 const heading_alone = "ISBN  TITLE  WHY  CHANGE\n"
