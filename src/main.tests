@@ -1,7 +1,9 @@
 // These tests run the real main on a simulated machine. The scripts in test/ use real processes.
 import sim
 import tasks
-import server/scenarios { main_host, read_file, remove_file, run_command, wait, write_file }
+import server/scenarios {
+  main_host, read_file, remove_file, run_command, start_command, wait, write_file,
+}
 import ./helpers { drop, files_in, list, novel, price, saved_book, stores_json, trilogy, withdraw }
 
 fn with_outbox(scene: fn()) {
@@ -373,5 +375,26 @@ test "whatever fails, a file that has several names is queued once" with scenari
     cut_power()
     expect run_command("collect").exit_code == 0
     expect_queued_once([:listing, :sale, :fix])
+  })
+}
+
+test "a repeated --store or --like is refused, and nothing is done" with scenarios {
+  with_outbox(() => {
+    other = each("jd", "dangdang")
+    (command, option) = each(
+      ("{each("status", "send", "watch", "sync", "prune")} --store jd --store {other}", "--store"),
+      ("send --store=jd --store={other}", "--store"),
+      ("sync --like dangdang --store jd --like={other}", "--like"),
+    )
+    drop("new.json", [list(novel, "59.70")])
+    run = start_command(command)
+    expect run.wait_for_exit(5s) == 2 and run.stdout() == "" and run.stderr().contains(option)
+    expect files_in("inbox") == ["new.json"] and files_in("state") == []
+  })
+}
+
+test "a flag may be repeated, since that drops nothing" with scenarios {
+  with_outbox(() => {
+    expect run_command("sync --store jd --all --all --dry-run --dry-run").exit_code == 0
   })
 }
