@@ -45,10 +45,10 @@ ISBN           TITLE   STORE     CONFIRMED  IN FLIGHT  WAITING   REJECTED
 | `outbox prune` | Removes finished rows from the table. It collects and sends nothing |
 
 `send`, `watch`, `status` and `prune` take `--store NAME` too. The exit code is 1 if something was
-refused, was rejected or failed, and 2 for a wrong option or stores.json. After SIGTERM or Ctrl-C, a
-sender finishes its current delivery. Run all senders as one user on one machine, and keep the whole
-folder on one disk. Editors need to write to inbox/ and refused/, and shouldn't be able to write
-anything else.
+refused, was rejected or failed, and 2 for a wrong option or stores.json, or a repeated `--store` or
+`--like`. After SIGTERM or Ctrl-C, a sender finishes its current delivery. Run all senders as one user
+on one machine, and keep the whole folder on one disk. Editors need to write to inbox/ and refused/,
+and shouldn't be able to write anything else.
 
 A run holds a book while it saves it, so one that's suspended, as by Ctrl-Z, may hold it for long. After
 3 s a sender says that it has passed that book over, and delivers the others. A watcher comes back to it,

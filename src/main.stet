@@ -121,7 +121,7 @@ fn until_signal<E>(work: fn() -> Bool fails E) -> Bool {
 }
 
 fn main() -> u8 {
-  options = cli.read<Outbox>("outbox") catch e { return cli.report(e) }
+  options = cli.read<Outbox>("outbox", reject_repeats: true) catch e { return cli.report(e) }
   stores = folder.load_stores() catch e { return io.report(2, "outbox: {e}") }
   if options.command.named_stores().first_where(each => not stores.has(each)) is some(name) {
     return io.report(2, "outbox: stores.json has no store named {name}")
