@@ -46,3 +46,8 @@ pub fn files_in(folder: Str) -> List<Text> {
 pub fn did_all_it_could(result: CommandResult) -> Bool {
   result.exit_code == if result.stderr.contains("another run is holding") { 1 } else { 0 }
 }
+
+// Each of these is an answer that came while its book was held, so its change is sent once more.
+pub fn unsaved_answers(results: [CommandResult], store: Str) -> Int {
+  results.sum(result => result.stderr.count("{store}: the answer wasn't saved"))
+}

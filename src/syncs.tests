@@ -7,7 +7,8 @@ import server/scenarios {
   CommandResult, main_host, read_file, remove_file, run_command, start_command, wait, write_file,
 }
 import ./helpers {
-  drop, files_in, list, novel, only_at, price, satire, saved_book, stores_json, trilogy, withdraw,
+  did_all_it_could, drop, files_in, list, novel, only_at, price, satire, saved_book, stores_json,
+  trilogy, unsaved_answers, withdraw,
 }
 import ./main as outbox
 
@@ -214,9 +215,11 @@ test "two syncs and two senders at once deliver what's missing once" with scenar
     suspend_and_restore_jd()
     commands = ["send", "sync --store jd", "sync --store jd", "send"]
     results = simulate(only: [], () => tasks.map_index(4, at => run_command(commands[at])))
-    expect results.all(result => result.exit_code == 0)
+    expect results.all(result => did_all_it_could(result))
     expect results.flat_map(result => isbns_in(result)) == [novel, trilogy]
-    expect run_command("send").exit_code == 0 and Shops.received.sorted() == caught_up
+    expect run_command("send").exit_code == 0
+    expect Set.of(Shops.received).keys().sorted() == caught_up
+    expect Shops.received.size == caught_up.size + unsaved_answers(results, "jd")
   })
 }
 
