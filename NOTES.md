@@ -31,7 +31,7 @@
     finishes the job.
 16. A prune changes only which rows the status shows. Revisions go on rising, an older file is still
     out of date, and the book still counts as withdrawn there, so rule 10 keeps a sync from listing it.
-17. Trouble with one book never keeps the other queued books from being sent.
+17. Trouble with one book, or with the inbox, never keeps the other queued books from being sent.
 
 ## Other rules
 - A file's stated date says what's older. Dates are compared for each book, whichever stores the
@@ -73,7 +73,7 @@
   Nothing is sent to it until it's back, and then it too needs a sync for the books that were first
   listed meanwhile.
 - A watcher notices an edit of stores.json, and pauses while that's invalid. After a file is refused or
-  has to wait for a book, it leaves the inbox for 10 seconds.
+  has to wait for a book, or the inbox can't be read, it leaves the inbox for 10 seconds.
 - One run collects or syncs at a time, and none does during a dry run. `collect`, `send` and `sync`
   wait their turn, but a watcher goes on delivering.
 - If a book comes to be held just as its file is taken, that file is listed as being collected, and all

@@ -50,6 +50,11 @@ refused, was rejected or failed, and 2 for a wrong option or stores.json, or a r
 on one machine, and keep the whole folder on one disk. Editors need to write to inbox/ and refused/,
 and shouldn't be able to write anything else.
 
+If inbox/ can't be read, as when it's a plain file or a link to a folder that has gone, it's left alone.
+`collect`, `send`, `sync` and `status` report it, do the rest, and exit with 1, and so does `status` for
+refused/. A watcher reports it, goes on delivering, and collects once it's back. `prune` and a dry run
+don't read it.
+
 A run holds a book while it saves it, so one that's suspended, as by Ctrl-Z, may hold it for long. After
 3 s a sender says that it has passed that book over, and delivers the others. A watcher comes back to it,
 and `send` exits with 1. If a store's answer couldn't be saved, that change is sent again. A new file that

@@ -1,4 +1,5 @@
 // The outbox's own files, which are all in the working folder.
+import file_details
 import io
 import json
 import system
@@ -25,10 +26,32 @@ pub Held is Shown {
 pub const patience = 3s
 
 pub fn create() {
-  io.make_folders("inbox")
   io.make_folders("state/books")
   io.make_folders("state/locks")
   io.make_folders("state/taken")
+}
+
+// Returns false if there's no inbox, and it can't be made. Whatever already has its name is left
+// alone, for the runs that read it to report.
+pub fn create_inbox() -> Bool {
+  is_there = io.exists("inbox") catch _ { true }
+  if is_there { return true }
+  io.make_folders("inbox") catch e {
+    Log.line("{e}")
+    return false
+  }
+
+  true
+}
+
+// Opens a folder that editors write to, so that links in it aren't followed. Returns none if it's
+// yet to be made, but fails for a link to one that has gone, since that may have had files in it.
+pub fn open_shared(path: Path) -> io.Folder? {
+  io.Folder.open_to_read(path) catch e {
+    if e.reason is not :missing { fail e }
+    if file_details.metadata(path, follow: false)?.kind is some(:link) { fail e }
+    return none
+  }
 }
 
 pub fn load_stores() -> Stores {

@@ -68,6 +68,15 @@ test "however a folder is broken, each command does the rest, and reports it if 
     breakage.apply(name)
     kind = kind_of(name)
     result = run_command(command)
+
+    // A sync queues nothing unless it can flush refused/, or a file might be judged again after it.
+    if name == "refused"
+        and command.starts_with("sync")
+        and breakage is :link_to_itself | :unreadable {
+      expect result.exit_code == 1 and result.stderr.contains(name) and result.stdout == ""
+      return
+    }
+
     is_read = command == "status" or (name == "inbox" and command != "prune")
     expect result.exit_code == if is_read { 1 } else { 0 }
     expect result.stderr.contains(name) == is_read and result.stdout == sound.stdout

@@ -2,6 +2,7 @@
 import file_details
 import io
 import ./change_files { Isbn }
+import ./folder
 
 // A file that's invalid may only be incomplete, so it has to be left alone for this long before
 // it's refused. The system can't always tell whether another user or machine has it open.
@@ -16,8 +17,7 @@ pub fn survey() -> List<Arrival> {
   // All the files are judged at one moment, so none is due while one that comes before it isn't.
   now = Clock.now()
 
-  // Editors can write to this folder, so links in it aren't followed.
-  inbox = io.Folder.open_to_read("inbox") catch io.Error { reason: :missing, .. } { return [] }
+  inbox = folder.open_shared("inbox") else return []
   var arrivals = List<Arrival>()
   for name in inbox.list_names() {
     if name.starts_with(".") { continue }

@@ -91,8 +91,13 @@ fn Command.named_stores(self) -> List<StoreName> {
 
 // Returns false if some of the work wasn't done.
 fn run(command: Command, stores: Stores) -> Bool {
-  if command is not :status(_) | :sync(Sync { dry_run: true, .. }) { folder.create() }
-  match command {
+  var is_set_up = true
+  if command is not :status(_) | :sync(Sync { dry_run: true, .. }) {
+    is_set_up = folder.create_inbox()
+    folder.create()
+  }
+
+  is_done = match command {
     :collect => intake.collect_all(stores.keys())
     :send(filter) => until_signal(() => sender.send_once(stores, filter.store))
     :watch(filter) => until_signal(() => {
@@ -104,6 +109,8 @@ fn run(command: Command, stores: Stores) -> Bool {
     :sync(options) => syncs.run(options.request(), stores.keys())
     :prune(filter) => prunes.run(filter.store)
   }
+
+  is_done and is_set_up
 }
 
 // A signal lets the current delivery finish, and then ends the program. A second Ctrl-C doesn't

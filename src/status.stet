@@ -14,10 +14,10 @@ const heading: List<Text> = [
 const nothing = "-"
 
 // Prints the table, and then the files that haven't been accepted. It takes no locks, and changes
-// nothing. Returns false if a book had to be left out.
+// nothing. Returns false if a book or a folder had to be left out.
 pub fn print(only_store: Str?) -> Bool {
   // These are read in the order that changes move, so that none is missed as it's collected.
-  (in_inbox, taken) = (inbox_rows(), taken_rows())
+  (in_inbox, taken) = (rows_or_report(inbox_rows), rows_or_report(taken_rows))
 
   var rows: List<List<Text>> = [heading], is_complete = true
   for isbn in folder.list_books() {
@@ -32,8 +32,14 @@ pub fn print(only_store: Str?) -> Bool {
   }
 
   var report = unicode.format_table(rows, [])
-  lists = [("IN THE INBOX", in_inbox), ("BEING COLLECTED", taken), ("REFUSED", refused_rows())]
-  for (title, files) in lists {
+  refused = rows_or_report(refused_rows)
+  lists = [("IN THE INBOX", in_inbox), ("BEING COLLECTED", taken), ("REFUSED", refused)]
+  for (title, listed) in lists {
+    files = listed else {
+      is_complete = false
+      continue
+    }
+
     if not files.is_empty() { report += "\n{title}\n{unicode.format_table(files, [])}" }
   }
 
@@ -88,6 +94,14 @@ fn progress(attempts: Attempts?) -> Text {
   if failure is some(last) { " (attempt {count}: {last.reason})" } else { " (attempt {count})" }
 }
 
+// A folder that can't be read doesn't stop the rest of the status.
+fn rows_or_report(read_rows: fn() -> List<List<Text>> fails io.Error) -> List<List<Text>>? {
+  read_rows() catch e {
+    Log.line("{e}")
+    return none
+  }
+}
+
 fn inbox_rows() -> List<List<Text>> {
   inbox.survey().map(arrival => [
     arrival.name,
@@ -107,7 +121,7 @@ fn taken_rows() -> List<List<Text>> {
 
 // Editors remove these as they deal with them, so any of it may be missing.
 fn refused_rows() -> List<List<Text>> {
-  refused = io.Folder.open_to_read("refused") catch io.Error { reason: :missing, .. } { return [] }
+  refused = folder.open_shared("refused") else return []
   refused.list_names().filter(name => name.ends_with(".json")).map(name => {
     reason = refused.read_text("{name}.txt") catch e { "{e}" }
     [name, reason.trim()]
