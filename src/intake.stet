@@ -231,6 +231,10 @@ fn digest_in(file: Str) -> Text { file.cut_last('-').1 else "" }
 fn unread_name(name: Str) -> Text { filed_name(name, Random.bytes(16)) }
 
 fn refuse(taken: io.Folder, name: Str, file: Str, reason: Str) {
+  // Editors write to refused/, so nothing there is replaced or removed.
+  claim io.Folder.save never called and io.Folder.rename never called
+  claim before io.Folder.remove(place, _, _) { place.handle == taken.handle }
+
   refused = io.Folder.open_or_create("refused")
   refused.save("{file}.txt", "{reason}\n")
   taken.rename(name, file, into: refused)
