@@ -32,6 +32,7 @@
 16. A prune changes only which rows the status shows. Revisions go on rising, an older file is still
     out of date, and the book still counts as withdrawn there, so rule 10 keeps a sync from listing it.
 17. Trouble with one book, or with the inbox, never keeps the other queued books from being sent.
+18. Refusing a file never destroys anything that an editor wrote.
 
 ## Other rules
 - A file's stated date says what's older. Dates are compared for each book, whichever stores the
@@ -44,6 +45,8 @@
 - A file that's dated in the future is refused, and doesn't wait, if it replaces a ready one just as
   that's taken, or if the clock is set back just then. So is one that's opened for writing just then.
 - A power cut just after a file is refused may have it judged again, before any other file.
+- If an unchanged copy of a refused file has a new reason, that's added to its .txt file, and the status
+  shows both. If the .txt file can't be added to, the new reason is only in the log.
 - A store that a change names twice gets it once.
 - An invalid file is only refused once it has been unchanged for 10 seconds, since it may be
   incomplete.

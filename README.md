@@ -67,6 +67,10 @@ syncing, even a suspended one.
 A file is UTF-8 JSON, and its name ends in .json. It's accepted or refused as a whole, and goes to
 accepted/ or refused/, where a .txt file beside it says why.
 
+A refused file may be corrected where it lies, and then moved back to the inbox. If the original is
+dropped again meanwhile, it's refused under another name, such as a-ffe26aa92efd3a2d.2.json. So it is if
+anything else has its name, or its reason's. An unchanged earlier copy is kept only once.
+
 Finish a file elsewhere, and then copy or move it in. One that's open for writing is left until it's
 closed, but the outbox can only see that for a local file of its own user's, unless it runs as root.
 
@@ -200,6 +204,7 @@ takes just the right steps, and gives them its options and the right store's set
 |-|-|-|
 | Queuing a file's changes to a book | Each store gets exactly the changes that are for it (src/routing.stet), once and in order. A book that can be read refuses them just if they're out of date or impossible. But it skips a file with the same name and bytes as its last one, even if that's no longer in accepted/ | Reading the file, the order in which files are taken, and giving each book its own changes |
 | Taking a file | Before it's queued, its date has come, it isn't known to be open, it wasn't found among the accepted, and none of its books has refused its changes. A copy for finishing it after a crash is saved before any book changes, and kept until the books are flushed to disk | Finding a copy among the accepted. That this takes it whole and once, under any names and through any crash, or keeps it with a reason |
+| Refusing a file | It removes nothing from refused/, and makes no save or move of the kind that replaces a file | The name that it gets, finding an earlier copy, and that adding a reason keeps what's there |
 | Syncing a book | It's queued just when the WHY table says so, with that record and the next revisions. What the editors asked for at the store, what's in flight, the rejection, the book's date and the other stores' queues stay as they were. A withdrawn book isn't listed. Repeating it changes nothing | The row that's printed |
 | Syncing a store | It first takes the lock that keeps other runs from collecting. It skips a book that `--only` or `--except` leaves out, or that's found in a partly queued file. The books are flushed to disk afterward. A dry run only reads and locks files | That every book is reached. That a sync or a dry run never sees part of a file, and that a sync lasts through crashes |
 | Pruning a book | Just its finished rows are removed, at the stores that were asked for, so repeating it removes nothing. The other rows, the revisions and the book's date stay as they were. Only `prune` does this, and it collects and sends nothing | The table that's printed, and that every book is reached. That a prune lasts through crashes, and loses nothing that other runs save meanwhile |
@@ -218,8 +223,8 @@ the operating system.
 - src/model.tests runs the whole program on generated files, syncs, prunes, answers and changes to
   stores.json. It compares what the stores get, and the tables, with a plain model that combines nothing.
 - Simulations add kills, power cuts, a kill and then a power cut, failing disks, a file that's
-  replaced or comes due as it's taken, a run that's suspended, and several senders, syncs and
-  prunes at once.
+  replaced or comes due as it's taken, a run that's suspended, broken folders, editors at work in
+  refused/, and several senders, syncs and prunes at once.
 - The scripts in test/ use real processes. They kill senders and supervisors during deliveries, to see
   that no older price arrives last. They suspend a sender, and send, sync and prune a large catalog.
 

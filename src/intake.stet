@@ -7,11 +7,11 @@ import codec
 import io
 import json { Json }
 import sha256
-import system
 import ./books { Book }
 import ./change_files { ChangeFile, Invalid, Isbn }
 import ./folder
 import ./inbox
+import ./refusals { Refusals }
 import ./stores { StoreName }
 
 // It has its own list of stores, since the operator's may change before a crashed run is finished.
@@ -96,12 +96,14 @@ fn Collection.take_files(edit self, stores: [StoreName], book_wait: Duration) {
   if unfinished_plan() is some(plan) { carry_out(plan, book_wait) }
 
   taken = io.Folder.open_to_edit("state/taken")
-  var accepted = Accepted {}
+  var accepted = Accepted {}, refusals = Refusals.new()
   for name in taken.list_names() {
     // The run that moved it here may have been killed before the move reached the disk.
     taken.sync()
     io.sync("inbox")
-    if not accept_or_refuse(taken, name, stores, book_wait, edit accepted) { @all_accepted = false }
+    if not accept_or_refuse(taken, name, stores, book_wait, edit accepted, edit refusals) {
+      @all_accepted = false
+    }
   }
 
   var holdups = Holdups {}
@@ -126,7 +128,7 @@ fn Collection.take_files(edit self, stores: [StoreName], book_wait: Duration) {
       continue
     }
 
-    if not accept_or_refuse(taken, arrival.name, stores, book_wait, edit accepted) {
+    if not accept_or_refuse(taken, arrival.name, stores, book_wait, edit accepted, edit refusals) {
       @all_accepted = false
     }
   }
@@ -154,34 +156,37 @@ fn accept_or_refuse(
   stores: [StoreName],
   book_wait: Duration,
   edit accepted: Accepted,
+  edit refusals: Refusals,
 ) -> Bool {
   // None of a file is queued until all of it has been checked, and none if it's refused.
   claim before carry_out(plan, _) { check(plan) returned _ }
-  claim not (carry_out called and refuse called)
+  claim not (carry_out called and Refusals.add called)
 
   // Nor is it queued if it was found among the accepted.
   claim before carry_out(plan, _) { Accepted.has(_, plan.file) returned false }
 
   // A file isn't let go of until it has been accepted, now or earlier, or is among the refused.
   claim before io.Folder.remove(_, _, _) {
-    carry_out returned _ or Accepted.has returned true or io.Folder.rename returned _
+    carry_out returned _ or Accepted.has returned true or Refusals.find_copy returned some(_)
   }
 
   // Nor is one read while it's known to be open, since what's written to it next would be lost.
-  claim before io.Folder.read(_, read_name, _) {
-    any io.Folder.is_open_for_writing(_, asked) returned is_open {
-      asked == read_name and is_open != true
-    }
+  // That's so of every read but those in refused/.
+  claim before io.Folder.read(place, read_name, _) {
+    (any io.Folder.open_or_create(_) returned refused { refused.handle == place.handle })
+      or any io.Folder.is_open_for_writing(_, asked) returned is_open {
+        asked == read_name and is_open != true
+      }
   }
 
   if taken.is_open_for_writing(name) == true {
-    refuse(taken, name, unread_name(name), "it was still open when it was collected")
+    refusals.add(taken, name, unread_name(name), none, "it was still open when it was collected")
     return false
   }
 
   contents = taken.read(name) catch e {
     if e.reason is not :denied | :link | :is_folder | :not_file { fail e }
-    refuse(taken, name, unread_name(name), "it can't be read: {e.reason}")
+    refusals.add(taken, name, unread_name(name), none, "it can't be read: {e.reason}")
     return false
   }
 
@@ -192,7 +197,7 @@ fn accept_or_refuse(
   } else {
     plan = Plan { file, contents, stores }
     check(plan) catch Invalid { reason } {
-      refuse(taken, name, file, reason)
+      refusals.add(taken, name, file, contents, reason)
       return false
     }
 
@@ -229,18 +234,6 @@ fn digest_in(file: Str) -> Text { file.cut_last('-').1 else "" }
 
 // Returns a name of the same form for a file whose contents aren't known.
 fn unread_name(name: Str) -> Text { filed_name(name, Random.bytes(16)) }
-
-fn refuse(taken: io.Folder, name: Str, file: Str, reason: Str) {
-  // Editors write to refused/, so nothing there is replaced or removed.
-  claim io.Folder.save never called and io.Folder.rename never called
-  claim before io.Folder.remove(place, _, _) { place.handle == taken.handle }
-
-  refused = io.Folder.open_or_create("refused")
-  refused.save("{file}.txt", "{reason}\n")
-  taken.rename(name, file, into: refused)
-  taken.remove(name)  // A rename leaves both names if they're links to one file.
-  Log.line("refused {file}: {system.unquoted_line(reason)}")
-}
 
 // Fails with Invalid unless the whole plan can be carried out. Senders can't change that meanwhile,
 // since it doesn't depend on what has been delivered.

@@ -124,6 +124,6 @@ fn refused_rows() -> List<List<Text>> {
   refused = folder.open_shared("refused") else return []
   refused.list_names().filter(name => name.ends_with(".json")).map(name => {
     reason = refused.read_text("{name}.txt") catch e { "{e}" }
-    [name, reason.trim()]
+    [name, reason.trim().lines().join("; ")]
   })
 }

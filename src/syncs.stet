@@ -73,6 +73,7 @@ fn queue(request: Request, stores: [StoreName]) -> Report {
 
   // A file whose refusal wasn't on the disk would be judged again, against what this has queued.
   io.sync("refused")
+  io.sync("state/taken")
 
   unfinished = intake.unfinished_file()
   report = request.visit(folder.list_books(), isbn => {

@@ -69,3 +69,21 @@ for time in '1 hour ago' '1 hour'; do
   "$PROGRAM" collect
   test -e inbox/half.json
 done
+
+# A copy of a refused file leaves an editor's corrections alone, and a folder that has its next name.
+rm inbox/half.json
+unlisted='{"date": "2026-12-02T09:00:00+08:00", "changes": [{"action": "price", "isbn": "9787020024759", "price": 35}]}'
+stem=refused/a-ffe26aa92efd3a2d
+refuse_copy() {
+  printf %s "$unlisted" > inbox/a.json
+  if "$PROGRAM" send; then echo "it wasn't refused"; exit 1; fi
+}
+
+refuse_copy
+echo corrected > $stem.json
+mkdir $stem.2.json
+refuse_copy
+refuse_copy
+test "$(cat $stem.json)" = corrected
+test "$(grep -l 9787020024759 refused/*.json 2> /dev/null)" = $stem.3.json
+test "$("$PROGRAM" status | grep -c "^a-.*isn't listed at any store")" = 2
