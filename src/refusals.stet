@@ -24,7 +24,16 @@ pub fn Refusals.add(
   reason: Str,
 ) {
   // Editors write to refused/, so nothing there is replaced or removed.
-  claim io.Folder.save never called and io.Folder.rename never called
+  claim never uses files except [
+    files.read,
+    io.Folder.open_or_create,
+    io.Folder.save_new,
+    io.Folder.append_lines,
+    io.Folder.rename_new,
+    io.Folder.sync,
+    io.Folder.remove,
+  ]
+
   claim before io.Folder.remove(place, _, _) { place.handle == taken.handle }
 
   refused = io.Folder.open_or_create("refused")
