@@ -32,10 +32,8 @@ pub fn survey() -> List<Arrival> {
     arrivals.push(Arrival { name, readiness })
   }
 
-  arrivals.sort_by(arrival => if arrival.readiness is :due(date, _) {
-    date
-  } else {
-    Moment.epoch()
+  arrivals.sort_by(arrival => {
+    if arrival.readiness is :due(date, _) { date } else { Moment.epoch() }
   })
 
   arrivals
