@@ -1,5 +1,8 @@
 # Reviews
 
+Bugs 1, 2, 4 and 5 have since been fixed, and a repeated `--store` is refused. The owner chose to leave the
+rest as it is.
+
 ## 2027-01-07, at 7bb2a6e
 
 Three bugs, each of which needs something unusual to happen first. None is in how changes are combined,
