@@ -1,68 +1,68 @@
 # Notes
 
-## Open questions about the spec
-- Should a sync give up on a book that a suspended run is holding? For now it waits, and keeps its turn
-  so that rule 13 holds. So `send` waits behind it, as it would behind a suspended sync, which is an
-  exception to rule 17. Watchers go on delivering.
-
 ## Rules that must always hold
 1. Once a store has confirmed everything, it shows the listing that it would show had every change
-   been sent one by one.
-2. An older price never reaches a store after a newer one, whichever of the outbox's processes is killed.
+   been sent one by one. After a sync, that's the latest record of each book that was queued.
+2. An older price never reaches a store after a newer one, whether an editor or a sync queued it, and
+   whichever of the outbox's processes is killed.
 3. A listing and its withdrawal cancel out only if the listing was never attempted.
 4. A change that's in flight is never altered or overtaken. It's sent again, as it was, until the
    store confirms or rejects it.
 5. Two deliveries for the same book and store never run at once, even if a sender or a command's
    supervisor is killed.
-6. A file that an editor drops is taken whole and once, or refused with a reason, whatever crashes.
+6. A file that an editor drops is taken whole and once, or refused with a reason, under however many
+   names it's dropped and whatever crashes.
 7. The table never calls something confirmed that the store didn't confirm.
 8. Once nothing is pending, a store never shows a record from before a withdrawal, unless it rejected
    that withdrawal. That's so whatever else it rejected.
-9. A file's changes are queued once, under however many names it's dropped, and whatever crashes.
-10. A sync never changes what the editors asked for. It never lists a book at a store where it's
-    withdrawn, and never changes another store's queue.
-11. Once a store has confirmed everything after a sync, it shows the latest record of each book that
-    was queued. Rule 2 holds of a sync's prices too.
-12. Repeating a sync, with nothing collected or sent in between, changes nothing.
-13. A sync never sees part of a file, even after a crash. If it's killed, running it again finishes
-    the job, and once it has ended a power cut loses none of it.
-14. A prune never removes or changes a row with anything confirmed, in flight, waiting or rejected.
-15. A second prune, with nothing done in between, removes nothing. If one is killed, running it again
-    finishes the job.
-16. A prune changes only which rows the status shows. Revisions go on rising, an older file is still
-    out of date, and the book still counts as withdrawn there, so rule 10 keeps a sync from listing it.
-17. Trouble with one book, or with the inbox, never keeps the other queued books from being sent.
-18. Refusing a file never destroys anything that an editor wrote.
+9. A sync never changes what the editors asked for. It never lists a book at a store where it's
+   withdrawn, and never changes another store's queue.
+10. A sync never sees part of a file, even after a crash. Once it has ended, a power cut loses none of
+    what it queued.
+11. Repeating a sync or a prune, with nothing done in between, changes nothing. If one is killed,
+    running it again finishes the job.
+12. A prune changes only which rows the status shows, and never removes one with anything confirmed, in
+    flight, waiting or rejected. So revisions go on rising, an older file is still out of date, and the
+    book still counts as withdrawn there for rule 9.
+13. Trouble with one book, or with the inbox, never keeps the other queued books from being sent. The
+    exception is that a sync goes on waiting for a held book, and keeps its turn so that rule 10 holds.
+    `send` then waits its turn behind it, though watchers go on delivering.
+14. Refusing a file never destroys anything that an editor wrote.
 
 ## Other rules
-- A file's stated date says what's older. Dates are compared for each book, whichever stores the
-  changes name.
+
+### Editors' files
+- An ISBN has 13 digits and a correct check digit. A price has at most two places, and may be 0.
+- A store that a change names twice gets it once.
+- Dates are compared for each book, whichever stores the changes name.
 - A file is judged when it's collected. So a price that arrives before its listing is refused, even
   if it has a later date. Changes that depend on each other are safest in one file.
-- A copy of an accepted file leaves the inbox, is logged as `already accepted`, and isn't a failure.
-  It's known by the digest that ends each name in accepted/, so a file that's removed from there, or
-  loses that ending, no longer counts. If accepted/ can't be listed, files wait.
-- A file that's dated in the future is refused, and doesn't wait, if it replaces a ready one just as
-  that's taken, or if the clock is set back just then. So is one that's opened for writing just then.
-- A power cut just after a file is refused may have it judged again, before any other file.
-- If an unchanged copy of a refused file has a new reason, that's added to its .txt file, and the status
-  shows both. If the .txt file can't be added to, the new reason is only in the log.
-- A store that a change names twice gets it once.
-- An invalid file is only refused once it has been unchanged for 10 seconds, since it may be
-  incomplete.
-- If a disk error keeps a file from being accepted or refused, it's listed as being collected, and
-  later files wait behind it. What's already queued is still sent.
-- A file that's open or incomplete holds up no other, so it's out of date if a later one overtakes it.
 - Hidden files in the inbox are ignored. Links, folders, unreadable files and names that don't end
   in .json stay there, and are shown below the table.
-- An ISBN has 13 digits and a correct check digit. A price has at most two places, and may be 0.
-- After a store rejects a combined price or record, no older one is sent in its place.
-- After a rejection, the next price goes as a whole record even to a store that accepts fields, since
-  the store may lack the listing. A rejected listing counts as attempted, so its withdrawal is sent.
+- An invalid file is only refused once it has been unchanged for 10 seconds, since it may be
+  incomplete.
+- A file that's open or incomplete holds up no other, so it's out of date if a later one overtakes it.
+- A file that's dated in the future is refused, and doesn't wait, if it replaces a ready one just as
+  that's taken, or if the clock is set back just then. So is one that's opened for writing just then.
+- A copy of an accepted file leaves the inbox, is logged as `already accepted`, and isn't a failure.
+  It's known by the digest that ends each name in accepted/. If that folder can't be listed, files wait.
+- A file that's removed from accepted/, or loses that ending, is judged afresh if it's dropped again.
+  But under its old name it's still skipped for each book that it was the last to change, though it's
+  logged as accepted.
+- If an unchanged copy of a refused file has a new reason, that's added to its .txt file, and the status
+  shows both. If the .txt file can't be added to, the new reason is only in the log.
+- A power cut just after a file is refused may have it judged again, before any other file.
+- If a disk error keeps a file from being accepted or refused, or one of its books comes to be held just
+  as it's taken, it's listed as being collected, and all later files wait behind it.
+
+### Queues and deliveries
 - At most one withdrawal and one listing wait. A further withdrawal cancels that listing, and leaves
   one withdrawal, with the revision of the last that it stands for.
 - A withdrawal is dropped if no listing has been attempted since the store last confirmed one, or at
-  all. That includes one that's waiting behind a withdrawal that the store then confirms.
+  all. That includes one that's waiting behind a withdrawal that the store then confirms. A rejected
+  listing counts as attempted.
+- After a store rejects a combined price or record, no older one is sent in its place. The next price
+  goes as a whole record even to a store that accepts fields, since the store may lack the listing.
 - REJECTED shows only the last rejection, until the store confirms a later change. So if a store
   rejects both a withdrawal and the listing after it, the withdrawal's reason is only in the log.
 - A delivery that gets no answer is never given up on, and even a withdrawal waits behind it. To
@@ -70,19 +70,19 @@
 - A command that exits with 0 but leaves a process running for over a second has given no answer.
   That process is killed. So a command that always starts a helper is repeated without end. Exit
   code 65 is a rejection even if the command leaves a process running.
-- A store that's added gets earlier books only by a sync or from the editors. One that's removed
-  keeps its rows until they're pruned. A prune doesn't forget it, since it may come back, so changes to
-  those books are queued for it even after that.
-  Nothing is sent to it until it's back, and then it too needs a sync for the books that were first
-  listed meanwhile.
-- A watcher notices an edit of stores.json, and pauses while that's invalid. After a file is refused or
-  has to wait for a book, or the inbox can't be read, it leaves the inbox for 10 seconds.
-- One run collects or syncs at a time, and none does during a dry run. `collect`, `send` and `sync`
-  wait their turn, but a watcher goes on delivering.
-- If a book comes to be held just as its file is taken, that file is listed as being collected, and all
-  later files wait behind it.
-- A watcher reports a held book once, and then tries it about every second.
 - One sender shares its time about equally among the stores that have something pending.
+- A store that's added gets earlier books only by a sync or from the editors.
+- A store that's removed keeps its rows until they're pruned, and changes to those books are queued for
+  it even after that, since it may come back. Nothing is sent to it until it does, and then it needs a
+  sync for the books that were first listed meanwhile.
+
+### Watchers
+- A watcher notices an edit of stores.json, and pauses while that's invalid.
+- After a file is refused or has to wait for a book, or the inbox can't be read, a watcher leaves the
+  inbox for 10 seconds.
+- A watcher reports a held book once, and then tries it about every second.
+
+### Syncs and prunes
 - Each listing or withdrawal that a sync queues takes the next revision, and from then on is treated
   as an editor's. A sync has no date, so it makes no file out of date.
 - A rejected withdrawal is remembered until the store confirms something, even behind later
@@ -90,10 +90,11 @@
   already behind a later rejection when `sync` was added isn't known.
 - The store after `--like` has to be in stores.json too. An ISBN after `--only` or `--except` that no
   book has isn't a mistake, and a book that's left out isn't read.
-- Trouble with the inbox doesn't stop a sync, which then exits with 1. If a file is partly queued and
-  can't be finished, the sync leaves out that file's books, or all books if it can't tell which.
-- A dry run counts all of a file that a stopped run had begun to queue, since that can't be undone.
+- If a file is partly queued and can't be finished, a sync leaves out that file's books, or all books
+  if it can't tell which.
+- No run collects or syncs during a dry run. It counts all of a file that a stopped run had begun to
+  queue, since that can't be undone.
 - Only a listing brings a pruned row back, even one that's withdrawn before it's sent. A further
-  withdrawal is accepted, as it was before the prune, and the row stays away.
+  withdrawal is accepted, and the row stays away.
 - A prune waits for no collection or delivery. It judges each book as it's saved at that moment.
 - A prune that's killed may have removed rows that it didn't print. The next one prints only its own.

@@ -1,4 +1,4 @@
-// The spec's three rules, and rules 4, 7, 8, 11 and 14 of NOTES.md, proved for every history of one
+// The spec's three rules, and rules 4, 7, 8 and 12 of NOTES.md, proved for every history of one
 // book at one store. book_histories.stet carries them over to a whole Book.
 //
 // A History plays any events against a real Pair and a model of a store. Its claims hold after each

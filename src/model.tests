@@ -145,7 +145,7 @@ type Model {
   last_withdrawal: Map<Place, Withdrawal> = Map(),
   // The revision of the last whole listing.
   last_listing: Map<Place, Int> = Map(),
-  // The rows that the table leaves out. Rule 16: nothing else depends on this.
+  // The rows that the table leaves out. Rule 12: nothing else depends on this.
   pruned: Set<Place> = Set(),
   in_use: List<Shop> = Shop.all,
   changes: Int = 0,
@@ -261,7 +261,7 @@ fn Model.sync(edit self, shop: Shop, options: SyncOptions) {
   expect printed_by("{command} --dry-run") == rows + ["books to queue: {rows.size}"]
   expect printed_by(command) == rows + ["books queued: {rows.size}"]
 
-  // Rule 12: repeating it changes nothing.
+  // Rule 11: repeating it changes nothing.
   books = [saved_book(novel), saved_book(trilogy)]
   expect printed_by(command) == ["books queued: 0"]
   expect [saved_book(novel), saved_book(trilogy)] == books
@@ -288,7 +288,7 @@ fn Model.prune(edit self, only: Shop?) {
 
   expect printed_by(command) == removed + ["rows removed: {removed.size}"]
 
-  // Rules 14 and 15: the other rows are as they were, and a second prune removes nothing.
+  // Rules 11 and 12: a second prune removes nothing, and the other rows are as they were.
   expect @checked_table() == kept
   expect printed_by(command) == ["rows removed: 0"]
 }
@@ -390,7 +390,7 @@ fn check_steps(steps: [Step]) {
       }
     }
 
-    // Rule 11: a sync makes up for every rejection, and for a store that has lost its listings.
+    // Rule 1, after a sync: that makes up for every rejection, and for a store's lost listings.
     Stores.shown.retain((place, _) => place.store != "jd")
     for shop in Shop.all { model.sync(shop, SyncOptions { is_all: shop is :jd }) }
     expect run_command("send").exit_code == 0
