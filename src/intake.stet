@@ -3,12 +3,11 @@
 // A file is first moved to state/taken, where editors can't replace it. If all its changes are
 // possible, a plan is saved, and from then on the file will be accepted whatever happens. Each book
 // remembers the last file that changed it, so a plan can be carried out again after a crash.
-import codec
 import io
 import json { Json }
-import sha256
 import ./books { Book }
 import ./change_files { ChangeFile, Invalid, Isbn }
+import ./filed_names
 import ./folder
 import ./inbox
 import ./refusals { Refusals }
@@ -180,18 +179,24 @@ fn accept_or_refuse(
   }
 
   if taken.is_open_for_writing(name) == true {
-    refusals.add(taken, name, unread_name(name), none, "it was still open when it was collected")
+    refusals.add(
+      taken,
+      name,
+      filed_names.for_unread(name),
+      none,
+      "it was still open when it was collected",
+    )
     return false
   }
 
   contents = taken.read(name) catch e {
     if e.reason is not :denied | :link | :is_folder | :not_file { fail e }
-    refusals.add(taken, name, unread_name(name), none, "it can't be read: {e.reason}")
+    refusals.add(taken, name, filed_names.for_unread(name), none, "it can't be read: {e.reason}")
     return false
   }
 
   // Shared folders make copies, and a power cut during a move can leave a file under both names.
-  file = filed_name(name, contents)
+  file = filed_names.for_contents(name, contents)
   if accepted.has(file) {
     Log.line("already accepted {file}")
   } else {
@@ -213,27 +218,15 @@ fn accept_or_refuse(
 fn Accepted.has(edit self, file: Str) -> Bool {
   if @digests is none {
     names = io.list_names("accepted") catch io.Error { reason: :missing, .. } { [] }
-    @digests = Set.of(names.map(name => digest_in(name)))
+    @digests = Set.of(names.map(name => filed_names.digest_in(name)))
   }
 
-  @digests?.has(digest_in(file)) == true
+  @digests?.has(filed_names.digest_in(file)) == true
 }
 
 fn Accepted.add(edit self, file: Str) {
-  if edit @digests is some(digests) { digests.add(digest_in(file)) }
+  if edit @digests is some(digests) { digests.add(filed_names.digest_in(file)) }
 }
-
-// Returns a name that only these contents have, and that's short enough to add to.
-fn filed_name(name: Str, contents: [u8]) -> Text {
-  stem = name.cut_last('.').0.first_bytes(200)
-  "{stem}-{codec.hex(sha256.sha256(contents)[..8])}.json"
-}
-
-// Returns the end of such a name, which depends on the contents alone.
-fn digest_in(file: Str) -> Text { file.cut_last('-').1 else "" }
-
-// Returns a name of the same form for a file whose contents aren't known.
-fn unread_name(name: Str) -> Text { filed_name(name, Random.bytes(16)) }
 
 // Fails with Invalid unless the whole plan can be carried out. Senders can't change that meanwhile,
 // since it doesn't depend on what has been delivered.

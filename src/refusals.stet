@@ -4,11 +4,11 @@
 import io
 import system
 import tasks
+import ./filed_names
 import ./folder
 
-// A file whose name is in use gets a number, as in a-ffe26aa92efd3a2d.2.json. Any of the names
-// before it may be free again by now, so those are found by listing the folder, once in a
-// collection.
+// A file whose name is in use gets a number. Any of the names before it may be free again by now,
+// so those are found by listing the folder, once in a collection.
 pub type Refusals { numbered: List<Text>? = none }
 
 pub fn Refusals.new() -> Refusals { Refusals {} }
@@ -40,7 +40,7 @@ pub fn Refusals.add(
   kept = if contents is some(bytes) and @find_copy(refused, file, bytes) is some(earlier) {
     refused.sync(earlier)  // It's about to be the only one.
     refused.sync()
-    add_reason(refused, earlier, reason)
+    add_reason(refused, filed_names.reason_for(earlier), reason)
     taken.remove(name)
     earlier
   } else {
@@ -53,20 +53,16 @@ pub fn Refusals.add(
 // Returns the name of an earlier copy that's still as it was.
 pub fn Refusals.find_copy(edit self, refused: io.Folder, file: Str, contents: [u8]) -> Text? {
   if @numbered is none {
-    @numbered = refused.list_names().filter(name => is_numbered(name))
+    @numbered = refused.list_names().filter(name => filed_names.is_numbered(name))
   }
 
-  stem = file.trim_suffix("json")
+  stem = filed_names.before_number(file)
   first: List<Text> = [file]
   for name in first + (@numbered else []).filter(each => each.starts_with(stem)) {
     if has_contents(refused, name, contents) { return name }
   }
 
   none
-}
-
-fn is_numbered(name: Str) -> Bool {
-  name.strip_suffix(".json")?.cut_last('.').1?.to_u64() is not none
 }
 
 fn has_contents(refused: io.Folder, name: Str, contents: [u8]) -> Bool {
@@ -93,12 +89,13 @@ fn Refusals.move_in(
   var number = 0
   loop {
     number += 1
-    kept = if number == 1 { copy file } else { "{file.trim_suffix("json")}{number}.json" }
+    kept = filed_names.numbered(file, number)
     if refused.exists(kept) { continue }
 
     // The reason may be there already, from a run that was killed or a copy that was removed.
-    if not save_reason(refused, kept, reason)
-        and not has_contents(refused, "{kept}.txt", "{reason}\n") {
+    reason_file = filed_names.reason_for(kept)
+    if not save_reason(refused, reason_file, reason)
+        and not has_contents(refused, reason_file, "{reason}\n") {
       continue
     }
 
@@ -109,8 +106,8 @@ fn Refusals.move_in(
 }
 
 // Returns false if something has that name already.
-fn save_reason(refused: io.Folder, file: Str, reason: Str) -> Bool {
-  refused.save_new("{file}.txt", "{reason}\n") catch io.Error { reason: :exists, .. } {
+fn save_reason(refused: io.Folder, reason_file: Str, reason: Str) -> Bool {
+  refused.save_new(reason_file, "{reason}\n") catch io.Error { reason: :exists, .. } {
     return false
   }
 
@@ -119,12 +116,12 @@ fn save_reason(refused: io.Folder, file: Str, reason: Str) -> Bool {
 
 // A copy is judged afresh, so it may have another reason. That's added to what's there, since an
 // editor may have written some of it. If it can't be, the log has it.
-fn add_reason(refused: io.Folder, file: Str, reason: Str) {
-  if save_reason(refused, file, reason) { return }
+fn add_reason(refused: io.Folder, reason_file: Str, reason: Str) {
+  if save_reason(refused, reason_file, reason) { return }
 
   tasks.limit_waits(folder.patience, () => {
-    if not refused.read("{file}.txt").contains("{reason}\n") {
-      refused.append_lines("{file}.txt", "{reason}\n")
+    if not refused.read(reason_file).contains("{reason}\n") {
+      refused.append_lines(reason_file, "{reason}\n")
     }
   }) catch e {
     Log.line("can't add the reason to {e}")

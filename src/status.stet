@@ -3,6 +3,7 @@ import io
 import unicode
 import ./books { Attempts, Book }
 import ./change_files { Isbn }
+import ./filed_names
 import ./folder
 import ./inbox
 import ./pairs { Pair, is_finished }
@@ -123,7 +124,7 @@ fn taken_rows() -> List<List<Text>> {
 fn refused_rows() -> List<List<Text>> {
   refused = folder.open_shared("refused") else return []
   refused.list_names().filter(name => name.ends_with(".json")).map(name => {
-    reason = refused.read_text("{name}.txt") catch e { "{e}" }
+    reason = refused.read_text(filed_names.reason_for(name)) catch e { "{e}" }
     [name, reason.trim().lines().join("; ")]
   })
 }
