@@ -1,26 +1,15 @@
 // Moves changes from the inbox into the books' queues.
 //
-// A file is first moved to state/taken, where editors can't replace it. If all its changes are
-// possible, a plan is saved, and from then on the file will be accepted whatever happens. Each book
-// remembers the last file that changed it, so a plan can be carried out again after a crash.
+// A file is first moved to state/taken, where editors can't replace it. Then it's judged, and is
+// either queued by a plan, or refused.
 import io
-import json { Json }
-import ./books { Book }
-import ./change_files { ChangeFile, Invalid, Isbn }
+import ./change_files { Invalid, Isbn }
 import ./filed_names
 import ./folder
 import ./inbox
+import ./plans { Plan }
 import ./refusals { Refusals }
 import ./stores { StoreName }
-
-// It has its own list of stores, since the operator's may change before a crashed run is finished.
-data Plan { file: Text, contents: List<u8>, stores: List<StoreName> }
-
-Plan is Json { is_saved = true }
-
-// A file that a run has begun to queue and not finished, so that only some of its books may have
-// it.
-pub type Unfinished { plan: Plan, changes: ChangeFile }
 
 // The digests that the names in accepted/ end in. That folder only grows, so it's listed once in a
 // collection, and not at all unless there's a file to judge.
@@ -35,7 +24,6 @@ type Holdups {
 }
 
 const lock_path: Path = "state/intake.lock"
-const plan_path: Path = "state/plan.json"
 pub const books_path: Path = "state/books"
 
 // `held_book` is one that another run was holding, so that a file had to wait.
@@ -92,7 +80,7 @@ pub fn collect_holding(_lock: io.Lock, stores: [StoreName], book_wait: Duration)
 }
 
 fn Collection.take_files(edit self, stores: [StoreName], book_wait: Duration) {
-  if unfinished_plan() is some(plan) { carry_out(plan, book_wait) }
+  if plans.load_unfinished() is some(plan) { plans.carry_out(plan, book_wait) }
 
   taken = io.Folder.open_to_edit("state/taken")
   var accepted = Accepted {}, refusals = Refusals.new()
@@ -158,15 +146,15 @@ fn accept_or_refuse(
   edit refusals: Refusals,
 ) -> Bool {
   // None of a file is queued until all of it has been checked, and none if it's refused.
-  claim before carry_out(plan, _) { check(plan) returned _ }
-  claim not (carry_out called and Refusals.add called)
+  claim before plans.carry_out(plan, _) { plans.check(plan) returned _ }
+  claim not (plans.carry_out called and Refusals.add called)
 
   // Nor is it queued if it was found among the accepted.
-  claim before carry_out(plan, _) { Accepted.has(_, plan.file) returned false }
+  claim before plans.carry_out(plan, _) { Accepted.has(_, plan.file) returned false }
 
   // A file isn't let go of until it has been accepted, now or earlier, or is among the refused.
   claim before io.Folder.remove(_, _, _) {
-    carry_out returned _ or Accepted.has returned true or Refusals.find_copy returned some(_)
+    plans.carry_out returned _ or Accepted.has returned true or Refusals.find_copy returned some(_)
   }
 
   // Nor is one read while it's known to be open, since what's written to it next would be lost.
@@ -201,12 +189,12 @@ fn accept_or_refuse(
     Log.line("already accepted {file}")
   } else {
     plan = Plan { file, contents, stores }
-    check(plan) catch Invalid { reason } {
+    plans.check(plan) catch Invalid { reason } {
       refusals.add(taken, name, file, contents, reason)
       return false
     }
 
-    carry_out(plan, book_wait)
+    plans.carry_out(plan, book_wait)
     accepted.add(file)
   }
 
@@ -226,88 +214,4 @@ fn Accepted.has(edit self, file: Str) -> Bool {
 
 fn Accepted.add(edit self, file: Str) {
   if edit @digests is some(digests) { digests.add(filed_names.digest_in(file)) }
-}
-
-// Fails with Invalid unless the whole plan can be carried out. Senders can't change that meanwhile,
-// since it doesn't depend on what has been delivered.
-fn check(plan: Plan) {
-  // A file isn't accepted before its date.
-  claim if succeeds and change_files.parse(plan.contents) returns file {
-    any Clock.now() returned now { file.date <= now }
-  }
-
-  // Nor unless each of its books has been loaded, and none has refused its edits.
-  claim if succeeds and change_files.parse(plan.contents) returns file {
-    books.Book.with_edits never failed
-      and books.Book.with_edits.calls.size == file.edits.size
-      and every isbn, _ in file.edits { folder.load_book(isbn) returned _ }
-  }
-
-  changes = change_files.parse(plan.contents)
-  if changes.date > Clock.now() { fail Invalid { reason: "it's dated {changes.date}" } }
-
-  for isbn, edits in changes.edits {
-    book = folder.load_book(isbn) catch folder.Damaged(e) { fail Invalid { reason: "{e}" } }
-    _ = book.with_edits(plan.file, changes.date, edits, plan.stores) catch refusal {
-      fail Invalid { reason: "{isbn}: {refusal}" }
-    }
-  }
-}
-
-fn damaged_plan(reason: Str) -> folder.Damaged {
-  folder.Damaged { file: "state/plan.json", reason }
-}
-
-fn unfinished_plan() -> Plan? {
-  saved = io.read(plan_path) catch io.Error { reason: :missing, .. } { return none }
-  json.decode_saved<Plan>(saved) catch e { fail damaged_plan("{e}") }
-}
-
-fn Plan.changes(self) -> ChangeFile {
-  change_files.parse(@contents) catch e { fail damaged_plan(e.reason) }
-}
-
-pub fn unfinished_file() -> Unfinished? {
-  plan = try unfinished_plan()
-  Unfinished { changes: plan.changes(), plan }
-}
-
-pub fn Unfinished.books(self) -> List<Isbn> { @changes.edits.keys() }
-
-pub fn Unfinished.has(self, isbn: Isbn) -> Bool { @changes.edits.has(isbn) }
-
-// Returns a book as it will be once the file has been finished.
-pub fn Unfinished.applied_to(self, isbn: Isbn, book: Book) -> Book {
-  edits = @changes.edits.get(isbn) else return book
-  book.with_edits(@plan.file, @changes.date, edits, @plan.stores) catch refusal {
-    fail damaged_plan("{isbn}: {refusal}")
-  }
-}
-
-fn carry_out(plan: Plan, book_wait: Duration) {
-  // The plan is on the disk before any book changes, and stays until all of them are there too.
-  claim before folder.update_book(_, _, _) { io.save(plan_path, _, _) returned _ }
-  claim before folder.update_book(_, _, _) { io.sync never called }
-  claim before io.remove(_, _) {
-    io.sync(books_path) returned _ and folder.update_book never failed
-  }
-
-  changes = plan.changes()
-
-  // An unfinished plan is saved again too, since its first save may not have reached the disk.
-  io.save(plan_path, json.encode(plan))
-
-  for isbn, edits in changes.edits {
-    folder.update_book(isbn, book_wait, (edit book) => {
-      book = book.with_edits(plan.file, changes.date, edits, plan.stores) catch refusal {
-        fail damaged_plan("{isbn}: {refusal}")
-      }
-    })
-  }
-
-  io.sync(books_path)  // A run that was killed may have replaced a book without this.
-  io.make_folders("accepted")
-  io.save("accepted/{plan.file}", plan.contents)
-  io.remove(plan_path)
-  Log.line("accepted {plan.file}")
 }

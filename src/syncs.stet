@@ -2,9 +2,10 @@
 import io
 import unicode
 import ./books { Book }
-import ./change_files { Isbn }
+import ./change_files { ChangeFile, Isbn }
 import ./folder
 import ./intake
+import ./plans { Plan }
 import ./status
 import ./stores { StoreName }
 
@@ -21,6 +22,9 @@ type Row = List<Text>
 
 // `is_complete` is false if a file was refused, or a book had to be left out.
 type Report { rows: List<Row> = [], is_complete: Bool = true }
+
+// A file that a run has begun to queue and not finished, so only some of its books may have it.
+type Unfinished { plan: Plan, changes: ChangeFile }
 
 data PartlyCollected { isbn: Isbn }
 
@@ -51,8 +55,7 @@ pub fn dry_run(request: Request) -> Bool {
 fn queue(request: Request, stores: [StoreName]) -> Report {
   // No book is changed before the lock is taken, or while a file that changes it is unfinished.
   claim before queue_book(_, isbn) {
-    intake.lock returned _
-      and any intake.unfinished_file() returned file { file?.has(isbn) != true }
+    intake.lock returned _ and any unfinished_file() returned file { file?.has(isbn) != true }
   }
 
   // Nor is one that the request leaves out.
@@ -75,7 +78,7 @@ fn queue(request: Request, stores: [StoreName]) -> Report {
   io.sync("refused")
   io.sync("state/taken")
 
-  unfinished = intake.unfinished_file()
+  unfinished = unfinished_file()
   report = request.visit(folder.list_books(), isbn => {
     if unfinished?.has(isbn) == true { fail PartlyCollected { isbn } }
     queue_book(request, isbn)
@@ -87,14 +90,21 @@ fn queue(request: Request, stores: [StoreName]) -> Report {
 
 fn preview(request: Request) -> Report {
   // Some books may have this file's changes already, so the others are read as if they had too.
-  unfinished = intake.unfinished_file()
-  isbns = Set.of(folder.list_books() + (unfinished?.books() else [])).keys().sorted()
+  unfinished = unfinished_file()
+  isbns = Set.of(folder.list_books() + (unfinished?.changes.edits.keys() else [])).keys().sorted()
   request.visit(isbns, isbn => {
     var book = folder.load_book(isbn)
-    if unfinished is some(file) { book = file.applied_to(isbn, book) }
+    if unfinished is some(file) { book = file.plan.applied_to(file.changes, isbn, book) }
     request.apply(isbn, edit book)
   })
 }
+
+fn unfinished_file() -> Unfinished? {
+  plan = try plans.load_unfinished()
+  Unfinished { changes: plan.changes(), plan }
+}
+
+fn Unfinished.has(self, isbn: Isbn) -> Bool { @changes.edits.has(isbn) }
 
 // Gathers the rows of the books that the request covers. One that fails doesn't stop the others.
 fn Request.visit<E: Shown>(self, isbns: [Isbn], row_for: fn(Isbn) -> Row? fails E) -> Report {

@@ -281,7 +281,7 @@ test "wherever a sync is suspended, a file that's collected meanwhile isn't seen
   })
 }
 
-data Plan is json.Json { file: Text, contents: List<u8>, stores: List<Text> }
+data SavedPlan is json.Json { file: Text, contents: List<u8>, stores: List<Text> }
 
 // Leaves things as a collection would that was killed between the file's two books.
 fn leave_sale_half_queued() {
@@ -293,7 +293,7 @@ fn leave_sale_half_queued() {
   file = saved_book(novel).last_file else panic("it was collected")
   remove_file("accepted/{file}")
   write_file("state/taken/sale.json", contents)
-  write_file("state/plan.json", json.encode(Plan {
+  write_file("state/plan.json", json.encode(SavedPlan {
     file,
     contents: copy contents.bytes,
     stores: ["jd"],
