@@ -3,27 +3,17 @@
 // A file is first moved to state/taken, where editors can't replace it. Then it's judged, and is
 // either queued by a plan, or refused.
 import io
+import ./accepted { Accepted }
 import ./change_files { Invalid, Isbn }
 import ./filed_names
 import ./folder
+import ./holdups { Holdups }
 import ./inbox
 import ./plans { Plan }
 import ./refusals { Refusals }
 import ./stores { StoreName }
+import ./turns { Turn }
 
-// The digests that the names in accepted/ end in. That folder only grows, so it's listed once in a
-// collection, and not at all unless there's a file to judge.
-type Accepted { digests: Set<Text>? = none }
-
-// What keeps files in the inbox during one collection.
-type Holdups {
-  // It's only listed once there's a file to take.
-  being_saved: Set<Isbn>? = none,
-  // The books of the files that were left, each with the held book that it's waiting for.
-  behind: Map<Isbn, Isbn> = Map(),
-}
-
-const lock_path: Path = "state/intake.lock"
 pub const books_path: Path = "state/books"
 
 // `held_book` is one that another run was holding, so that a file had to wait.
@@ -35,8 +25,8 @@ pub fn Collection.is_complete(self) -> Bool { @all_accepted and @held_book is no
 // Takes every file that's ready, and whose books no other run is holding. If another run is still
 // collecting after `wait`, the inbox is left to that one.
 pub fn collect(stores: [StoreName], wait: Duration) -> Collection {
-  held = lock(wait) catch io.Error { reason: :busy, .. } { return Collection {} }
-  collect_holding(held, stores, folder.patience)
+  turn = turns.begin(wait) catch io.Error { reason: :busy, .. } { return Collection {} }
+  collect_holding(turn, stores, folder.patience)
 }
 
 // Takes every file that's ready, however long that takes. It waits for a book between turns, so
@@ -51,23 +41,8 @@ pub fn collect_all(stores: [StoreName]) -> Bool {
   }
 }
 
-// Keeps other runs from collecting or syncing, until it's dropped.
-pub fn lock(wait: Duration) -> io.Lock { io.lock(lock_path, wait) }
-
-// Returns what `look` finds while no run is collecting. It creates nothing, not even the lock.
-pub fn between_collections<R: Owned, E>(look: fn() -> R fails E) -> R {
-  if not io.exists(lock_path) {
-    found = look()
-    if not io.exists(lock_path) { return found }  // Otherwise the first collection has just begun.
-  }
-
-  file = io.open(lock_path)
-  file.lock(shared: true)
-  look()
-}
-
-// Collects for a caller that has called `lock`, and waits up to `book_wait` for each book.
-pub fn collect_holding(_lock: io.Lock, stores: [StoreName], book_wait: Duration) -> Collection {
+// Collects for a caller that has its turn, and waits up to `book_wait` for each book.
+pub fn collect_holding(_turn: Turn, stores: [StoreName], book_wait: Duration) -> Collection {
   claim before io.update(_, _, wait, _) { wait <= book_wait }
 
   var collection = Collection {}
@@ -83,7 +58,7 @@ fn Collection.take_files(edit self, stores: [StoreName], book_wait: Duration) {
   if plans.load_unfinished() is some(plan) { plans.carry_out(plan, book_wait) }
 
   taken = io.Folder.open_to_edit("state/taken")
-  var accepted = Accepted {}, refusals = Refusals.new()
+  var accepted = Accepted.new(), refusals = Refusals.new()
   for name in taken.list_names() {
     // The run that moved it here may have been killed before the move reached the disk.
     taken.sync()
@@ -93,7 +68,7 @@ fn Collection.take_files(edit self, stores: [StoreName], book_wait: Duration) {
     }
   }
 
-  var holdups = Holdups {}
+  var holdups = Holdups.new()
   for arrival in inbox.survey() {
     if arrival.readiness is :waiting(_) { continue }
 
@@ -119,21 +94,6 @@ fn Collection.take_files(edit self, stores: [StoreName], book_wait: Duration) {
       @all_accepted = false
     }
   }
-}
-
-// Returns the held book that the next file has to wait for, if there is one. A file never overtakes
-// one that it shares a book with, since that would then be out of date.
-fn Holdups.find(edit self, isbns: [Isbn], book_wait: Duration) -> Isbn? {
-  if @being_saved is none { @being_saved = folder.books_being_saved() }
-  held = if isbns.first_where(isbn => @behind.has(isbn)) is some(common) {
-    copy @behind[common]
-  } else {
-    suspects = isbns.filter(isbn => @being_saved?.has(isbn) == true)
-    copy try suspects.first_where(isbn => folder.is_held(isbn, book_wait))
-  }
-
-  for isbn in isbns { @behind[isbn] = held }
-  held
 }
 
 // The file is read again here, because it may have been replaced since the survey.
@@ -200,18 +160,4 @@ fn accept_or_refuse(
 
   taken.remove(name)
   true
-}
-
-// Whether a file with the same contents has been accepted, under any name.
-fn Accepted.has(edit self, file: Str) -> Bool {
-  if @digests is none {
-    names = io.list_names("accepted") catch io.Error { reason: :missing, .. } { [] }
-    @digests = Set.of(names.map(name => filed_names.digest_in(name)))
-  }
-
-  @digests?.has(filed_names.digest_in(file)) == true
-}
-
-fn Accepted.add(edit self, file: Str) {
-  if edit @digests is some(digests) { digests.add(filed_names.digest_in(file)) }
 }

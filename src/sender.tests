@@ -9,8 +9,8 @@ import ./helpers {
   did_all_it_could, drop, files_in, list, novel, only_at, price, satire, saved_book, stores_json,
   trilogy, unsaved_answers, withdraw,
 }
-import ./intake
 import ./main as outbox
+import ./turns
 
 port Shops {
   receive(line: Str) -> Duration
@@ -362,7 +362,7 @@ test "wherever another run is suspended, a watcher delivers the other books" wit
 
 fn is_any_run_collecting() -> Bool {
   main_host().run_function(() => {
-    _ = intake.lock(0s) catch _ { return true }
+    _ = turns.begin(0s) catch _ { return true }
     false
   })
 }

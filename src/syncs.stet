@@ -8,6 +8,7 @@ import ./intake
 import ./plans { Plan }
 import ./status
 import ./stores { StoreName }
+import ./turns
 
 pub data Request {
   store: StoreName,
@@ -47,15 +48,15 @@ pub fn run(request: Request, stores: [StoreName]) -> Bool {
 pub fn dry_run(request: Request) -> Bool {
   claim never uses files except [files.read, io.File.lock]
 
-  report = intake.between_collections(() => preview(request))
+  report = turns.between_turns(() => preview(request))
   report.print("books to queue")
   report.is_complete
 }
 
 fn queue(request: Request, stores: [StoreName]) -> Report {
-  // No book is changed before the lock is taken, or while a file that changes it is unfinished.
+  // No book is changed before its turn has begun, or while a file that changes it is unfinished.
   claim before queue_book(_, isbn) {
-    intake.lock returned _ and any unfinished_file() returned file { file?.has(isbn) != true }
+    turns.begin returned _ and any unfinished_file() returned file { file?.has(isbn) != true }
   }
 
   // Nor is one that the request leaves out.
@@ -67,9 +68,9 @@ fn queue(request: Request, stores: [StoreName]) -> Report {
   claim after queue_book(_, _) returned _ { io.sync(intake.books_path) called }
   claim if succeeds { io.sync(intake.books_path) returned _ }
 
-  // It's held to the end, so that no file is collected between one book and the next.
-  lock = intake.lock(forever)
-  is_collected = intake.collect_holding(lock, stores, book_wait: forever).is_complete() catch e {
+  // It lasts to the end, so that no file is collected between one book and the next.
+  turn = turns.begin(forever)
+  is_collected = intake.collect_holding(turn, stores, book_wait: forever).is_complete() catch e {
     Log.line("can't collect: {e}")
     false
   }
