@@ -2,13 +2,17 @@
 //
 // A file is first moved to state/taken, where editors can't replace it. Then it's judged, and is
 // either queued by a plan, or refused.
+//
+// There's one way in for each kind of run. They differ in what they wait for, and in whether
+// trouble ends the run: `collect_to_the_end`, `collect_for_sender` and `collect_for_sync`.
 import io
+import tasks
 import ./accepted { Accepted }
 import ./change_files { Invalid, Isbn }
 import ./filed_names
 import ./folder
 import ./holdups { Holdups }
-import ./inbox
+import ./inbox { Arrival }
 import ./plans { Plan }
 import ./refusals { Refusals }
 import ./stores { StoreName }
@@ -17,94 +21,115 @@ import ./turns { Turn }
 pub const books_path: Path = "state/books"
 
 // `held_book` is one that another run was holding, so that a file had to wait.
-pub data Collection { all_accepted: Bool = true, held_book: Isbn? = none }
+data Outcome { all_accepted: Bool = true, held_book: Isbn? = none }
 
-// Returns false if a file was refused, couldn't be moved, or has to wait for a book.
-pub fn Collection.is_complete(self) -> Bool { @all_accepted and @held_book is none }
-
-// Takes every file that's ready, and whose books no other run is holding. If another run is still
-// collecting after `wait`, the inbox is left to that one.
-pub fn collect(stores: [StoreName], wait: Duration) -> Collection {
-  turn = turns.begin(wait) catch io.Error { reason: :busy, .. } { return Collection {} }
-  collect_holding(turn, stores, folder.patience)
+// One turn's work. It waits up to `book_wait` for each book.
+type Collection {
+  stores: [StoreName],
+  book_wait: Duration,
+  accepted: Accepted = Accepted.new(),
+  refusals: Refusals = Refusals.new(),
+  holdups: Holdups = Holdups.new(),
+  outcome: Outcome = Outcome {},
 }
 
-// Takes every file that's ready, however long that takes. It waits for a book between turns, so
-// that no sender waits behind it. Returns false if a file was refused, or couldn't be moved.
-pub fn collect_all(stores: [StoreName]) -> Bool {
+// Takes every file that's ready, however long that takes, as the `collect` command does. It waits
+// for a book between turns, so that no sender waits behind it. Returns false if a file was refused,
+// or couldn't be moved.
+pub fn collect_to_the_end(stores: [StoreName]) -> Bool {
   var all_accepted = true
   loop {
-    collection = collect(stores, wait: forever)
-    if not collection.all_accepted { all_accepted = false }
-    isbn = collection.held_book else return all_accepted
+    outcome = run_in_new_turn(stores, turn_wait: forever)
+    if not outcome.all_accepted { all_accepted = false }
+    isbn = outcome.held_book else return all_accepted
     _ = folder.is_held(isbn, wait: forever)
   }
 }
 
-// Collects for a caller that has its turn, and waits up to `book_wait` for each book.
-pub fn collect_holding(_turn: Turn, stores: [StoreName], book_wait: Duration) -> Collection {
-  claim before io.update(_, _, wait, _) { wait <= book_wait }
-
-  var collection = Collection {}
-  collection.take_files(stores, book_wait) catch folder.Held(held) {
-    Log.line("can't finish collecting yet: {held}")
-    collection.held_book = held.isbn
-  }
-
-  collection
+// Takes every file that's ready, and whose books no other run is holding. Returns false if some of
+// that wasn't done.
+pub fn collect_for_sender(stores: [StoreName], turn_wait: Duration) -> Bool {
+  completes(() => run_in_new_turn(stores, turn_wait))
 }
 
-fn Collection.take_files(edit self, stores: [StoreName], book_wait: Duration) {
-  if plans.load_unfinished() is some(plan) { plans.carry_out(plan, book_wait) }
+// Takes every file that's ready, in the sync's own turn, which it keeps as it waits for a book.
+// Returns false if some of that wasn't done.
+pub fn collect_for_sync(turn: Turn, stores: [StoreName]) -> Bool {
+  completes(() => run(turn, stores, book_wait: forever))
+}
+
+// Trouble with the inbox is only reported, so that it doesn't stop the deliveries or the sync.
+fn completes<E: Shown>(collect: fn() -> Outcome fails E) -> Bool {
+  outcome = collect() catch e {
+    if not tasks.is_canceled() { Log.line("can't collect: {e}") }
+    return false
+  }
+
+  outcome.all_accepted and outcome.held_book is none
+}
+
+// If another run still has its turn after `turn_wait`, the inbox is left to that one.
+fn run_in_new_turn(stores: [StoreName], turn_wait: Duration) -> Outcome {
+  turn = turns.begin(turn_wait) catch io.Error { reason: :busy, .. } { return Outcome {} }
+  run(turn, stores, folder.patience)
+}
+
+fn run(_turn: Turn, stores: [StoreName], book_wait: Duration) -> Outcome {
+  claim before io.update(_, _, wait, _) { wait <= book_wait }
+
+  var collection = Collection { stores, book_wait }
+  collection.take_files() catch folder.Held(held) {
+    Log.line("can't finish collecting yet: {held}")
+    collection.outcome.held_book = held.isbn
+  }
+
+  collection.outcome
+}
+
+// What a stopped run has left is finished first, so that no file overtakes it.
+fn Collection.take_files(edit self) {
+  if plans.load_unfinished() is some(plan) { plans.carry_out(plan, @book_wait) }
 
   taken = io.Folder.open_to_edit("state/taken")
-  var accepted = Accepted.new(), refusals = Refusals.new()
   for name in taken.list_names() {
     // The run that moved it here may have been killed before the move reached the disk.
     taken.sync()
     io.sync("inbox")
-    if not accept_or_refuse(taken, name, stores, book_wait, edit accepted, edit refusals) {
-      @all_accepted = false
-    }
+    @accept_or_refuse(taken, name)
   }
 
-  var holdups = Holdups.new()
   for arrival in inbox.survey() {
-    if arrival.readiness is :waiting(_) { continue }
-
-    // If it were taken now, all the later files would have to wait with it.
-    if arrival.readiness is :due(_, isbns) and holdups.find(isbns, book_wait) is some(held) {
-      Log.line("left {arrival.name} in the inbox: {folder.Held { isbn: held }}")
-      @held_book = held
-      continue
-    }
-
-    // A run may have been killed before its refusal reached the disk. After a power cut, that file
-    // would be judged again, against the books as this one leaves them.
-    io.sync("refused")
-    io.Folder.open_to_edit("inbox").rename_new(arrival.name, arrival.name, into: taken) catch e {
-      if e.reason is :missing { continue }  // Its editor has taken it back.
-      if e.reason is not :denied { fail e }
-      Log.line("can't take {e}")
-      @all_accepted = false
-      continue
-    }
-
-    if not accept_or_refuse(taken, arrival.name, stores, book_wait, edit accepted, edit refusals) {
-      @all_accepted = false
-    }
+    if @move_from_inbox(arrival, taken) { @accept_or_refuse(taken, arrival.name) }
   }
 }
 
+// Returns false if the file is left where it is, or has gone.
+fn Collection.move_from_inbox(edit self, arrival: Arrival, taken: io.Folder) -> Bool {
+  if arrival.readiness is :waiting(_) { return false }
+
+  // If it were taken now, all the later files would have to wait with it.
+  if arrival.readiness is :due(_, isbns) and @holdups.find(isbns, @book_wait) is some(held) {
+    Log.line("left {arrival.name} in the inbox: {folder.Held { isbn: held }}")
+    @outcome.held_book = held
+    return false
+  }
+
+  // A run may have been killed before its refusal reached the disk. After a power cut, that file
+  // would be judged again, against the books as this one leaves them.
+  io.sync("refused")
+  io.Folder.open_to_edit("inbox").rename_new(arrival.name, arrival.name, into: taken) catch e {
+    if e.reason is :missing { return false }  // Its editor has taken it back.
+    if e.reason is not :denied { fail e }
+    Log.line("can't take {e}")
+    @outcome.all_accepted = false
+    return false
+  }
+
+  true
+}
+
 // The file is read again here, because it may have been replaced since the survey.
-fn accept_or_refuse(
-  taken: io.Folder,
-  name: Str,
-  stores: [StoreName],
-  book_wait: Duration,
-  edit accepted: Accepted,
-  edit refusals: Refusals,
-) -> Bool {
+fn Collection.accept_or_refuse(edit self, taken: io.Folder, name: Str) {
   // None of a file is queued until all of it has been checked, and none if it's refused.
   claim before plans.carry_out(plan, _) { plans.check(plan) returned _ }
   claim not (plans.carry_out called and Refusals.add called)
@@ -127,37 +152,36 @@ fn accept_or_refuse(
   }
 
   if taken.is_open_for_writing(name) == true {
-    refusals.add(
-      taken,
-      name,
-      filed_names.for_unread(name),
-      none,
-      "it was still open when it was collected",
-    )
-    return false
+    @refuse_unread(taken, name, "it was still open when it was collected")
+    return
   }
 
   contents = taken.read(name) catch e {
     if e.reason is not :denied | :link | :is_folder | :not_file { fail e }
-    refusals.add(taken, name, filed_names.for_unread(name), none, "it can't be read: {e.reason}")
-    return false
+    @refuse_unread(taken, name, "it can't be read: {e.reason}")
+    return
   }
 
   // Shared folders make copies, and a power cut during a move can leave a file under both names.
   file = filed_names.for_contents(name, contents)
-  if accepted.has(file) {
+  if @accepted.has(file) {
     Log.line("already accepted {file}")
   } else {
-    plan = Plan { file, contents, stores }
+    plan = Plan { file, contents, stores: @stores }
     plans.check(plan) catch Invalid { reason } {
-      refusals.add(taken, name, file, contents, reason)
-      return false
+      @refusals.add(taken, name, file, contents, reason)
+      @outcome.all_accepted = false
+      return
     }
 
-    plans.carry_out(plan, book_wait)
-    accepted.add(file)
+    plans.carry_out(plan, @book_wait)
+    @accepted.add(file)
   }
 
   taken.remove(name)
-  true
+}
+
+fn Collection.refuse_unread(edit self, taken: io.Folder, name: Str, reason: Str) {
+  @refusals.add(taken, name, filed_names.for_unread(name), none, reason)
+  @outcome.all_accepted = false
 }

@@ -98,7 +98,7 @@ fn run(command: Command, stores: Stores) -> Bool {
   }
 
   is_done = match command {
-    :collect => intake.collect_all(stores.keys())
+    :collect => intake.collect_to_the_end(stores.keys())
     :send(filter) => until_signal(() => sender.send_once(stores, filter.store))
     :watch(filter) => until_signal(() => {
       watcher.run(stores, filter.store)

@@ -15,7 +15,7 @@ const heading: List<Text> = ["ISBN", "STORE"]
 pub fn run(only_store: StoreName?) -> Bool {
   // It collects nothing and sends nothing, and the books are on the disk before it succeeds.
   claim never uses programs
-  claim intake.collect_holding never called
+  claim intake.run never called
   claim if succeeds { io.sync(intake.books_path) returned _ }
 
   var rows: List<List<Text>> = [heading], is_complete = true

@@ -33,7 +33,8 @@ pub fn Sender.new(stores: Stores, only_store: StoreName?, pace: Pace) -> Sender 
 // Collects, and then tries everything that's pending once. Returns false if anything was refused,
 // was rejected, got no answer or couldn't be tried.
 pub fn send_once(stores: Stores, only_store: StoreName?) -> Bool {
-  var sender = Sender.new(stores, only_store, :at_once), is_done = collect(stores, wait: forever)
+  var sender = Sender.new(stores, only_store, :at_once)
+  var is_done = intake.collect_for_sender(stores.keys(), turn_wait: forever)
   for isbn in folder.list_books() {
     if folder.load_or_report(isbn) is some(book) {
       sender.schedule(isbn, book)
@@ -104,14 +105,6 @@ fn free_pair(isbn: Isbn, name: StoreName, store: Store) -> Bool {
   if not folder.load_book(isbn).is_pending(name) { return false }
   if folder.is_held(isbn, folder.patience) { fail folder.Held { isbn } }
   Mark.of(isbn, name).end_processes(Duration.from_seconds(store.timeout_seconds) + time_to_stop)
-}
-
-// Trouble with the inbox doesn't stop the deliveries.
-pub fn collect(stores: Stores, wait: Duration) -> Bool {
-  intake.collect(stores.keys(), wait).is_complete() catch e {
-    if not tasks.is_canceled() { Log.line("can't collect: {e}") }
-    false
-  }
 }
 
 // Sends a pair's changes until none are left, one gets no answer, or another sender has the pair.

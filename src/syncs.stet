@@ -70,10 +70,7 @@ fn queue(request: Request, stores: [StoreName]) -> Report {
 
   // It lasts to the end, so that no file is collected between one book and the next.
   turn = turns.begin(forever)
-  is_collected = intake.collect_holding(turn, stores, book_wait: forever).is_complete() catch e {
-    Log.line("can't collect: {e}")
-    false
-  }
+  is_collected = intake.collect_for_sync(turn, stores)
 
   // A file whose refusal wasn't on the disk would be judged again, against what this has queued.
   io.sync("refused")

@@ -9,6 +9,7 @@ import tasks
 import ./books { Book }
 import ./change_files { Isbn }
 import ./folder
+import ./intake
 import ./sender { Sender }
 import ./stores { StoreName, Stores }
 
@@ -58,7 +59,8 @@ pub fn run(stores: Stores, only_store: StoreName?) {
 
 fn Watcher.work_one_round(edit self) {
   // Another run's collection may take minutes, and mustn't hold up these deliveries.
-  if Clock.monotonic() >= @next_collection and not sender.collect(@sender.stores, wait: 0s) {
+  if Clock.monotonic() >= @next_collection
+      and not intake.collect_for_sender(@sender.stores.keys(), turn_wait: 0s) {
     @next_collection = Clock.monotonic() + pause_after_trouble
   }
 
