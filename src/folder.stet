@@ -65,12 +65,12 @@ pub fn load_stores() -> Stores {
 
 fn lock_path(isbn: Isbn, store: StoreName) -> Path { "state/locks/{isbn}.{store}" }
 
-// Takes the lock that a sender holds throughout a delivery, or returns none if another one has it.
+// Takes the lock that a sender has throughout a delivery, or returns none if another one has it.
 // The system releases it however that sender ends, so it's never left stale.
 pub fn lock_pair(isbn: Isbn, store: StoreName) -> io.Lock? {
-  claim if succeeds and result is some(held) {
+  claim if succeeds and result is some(lock) {
     any io.lock(path, _, is_shared) returned taken {
-      path == lock_path(isbn, store) and not is_shared and taken.file == held.file
+      path == lock_path(isbn, store) and not is_shared and taken.file == lock.file
     }
   }
 

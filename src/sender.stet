@@ -1,4 +1,7 @@
 // Delivers what's pending, one book and store at a time.
+//
+// Another run can be in the way in two ways. A pair is *locked* throughout a delivery, and is left
+// to the sender that has it. A book is *held* while it's saved, and is passed over if that lasts.
 import io
 import system
 import tasks
@@ -7,6 +10,7 @@ import ./books { Book, Outcome, Pace }
 import ./change_files { Isbn }
 import ./commands
 import ./folder
+import ./held_books { HeldBooks }
 import ./intake
 import ./leftovers { Mark }
 import ./pairs { Delivery }
@@ -20,11 +24,20 @@ pub type Sender {
   only_store: StoreName?,
   pace: Pace,
   agenda: Agenda = Agenda.new(),
-  // The pairs that were locked when their turn came.
-  locked: List<(Isbn, StoreName)> = [],
-  // The books that another run was holding. They aren't waited for, or reported, a second time.
-  held_books: Set<Isbn> = Set(),
+  // The pairs that were locked when they were visited.
+  locked_pairs: List<(Isbn, StoreName)> = [],
+  held_books: HeldBooks = HeldBooks.new(),
 }
+
+// What came of a visit to a pair. It has failed if a change was rejected or got no answer. Finding
+// the pair locked isn't a failure, since the sender that has it sends what's left.
+data Visit { has_failed: Bool = false, found_locked: Bool = false }
+
+type Attempt =
+  | made(Outcome)
+  | pair_locked
+  // Another sender has just tried the pair.
+  | no_longer_due
 
 pub fn Sender.new(stores: Stores, only_store: StoreName?, pace: Pace) -> Sender {
   Sender { stores, only_store, pace }
@@ -62,82 +75,86 @@ pub fn Sender.work_for(edit self, time: Duration) -> Bool {
   claim before io.lock(_, wait, _) { wait <= 5s }
 
   began = Clock.monotonic()
-  var all_confirmed = true
+  var has_gone_well = true
   while not tasks.is_canceled() and Clock.monotonic() - began < time {
     (isbn, name) = @agenda.take_next() else break
-    if not @visit(isbn, name, was_locked: false) { all_confirmed = false }
+    if not @visit(isbn, name, drain) { has_gone_well = false }
   }
 
   // Checking on these is slow, so it's left until most of the other senders' deliveries have ended.
-  for (isbn, name) in replace(edit @locked, []) {
-    if not @visit(isbn, name, was_locked: true) { all_confirmed = false }
+  for (isbn, name) in replace(edit @locked_pairs, []) {
+    if not @visit(isbn, name, check_on_locked_pair) { has_gone_well = false }
   }
 
-  all_confirmed
+  has_gone_well
 }
 
-fn Sender.visit(edit self, isbn: Isbn, name: StoreName, was_locked: Bool) -> Bool {
+// Does a job at a pair, reports any trouble, and charges the time to its store. Returns false if
+// the job failed or couldn't be done.
+fn Sender.visit<E: Shown>(
+  edit self,
+  isbn: Isbn,
+  name: StoreName,
+  job: fn(Isbn, StoreName, Store, Pace) -> Visit fails E | folder.Held,
+) -> Bool {
   store = @stores.get(name) else return true  // The operator has just removed it.
-  if @held_books.has(isbn) and folder.is_held(isbn, wait: 0s) { return false }
-  @held_books.swap_remove(isbn)
+  if @held_books.is_still_held(isbn) { return false }
 
   began = Clock.monotonic()
-  is_confirmed = {
-    if was_locked and not free_pair(isbn, name, store) { true } else { @drain(isbn, name, store) }
-  } catch e {
+  visit = job(isbn, name, store, @pace) catch e {
     if e is folder.Held(_) {
-      @held_books.add(isbn)
-      Log.line("passed over {isbn}: another run is holding it")
+      @held_books.pass_over(isbn)
     } else if not tasks.is_canceled() {
       Log.line("{e}")
     }
 
-    false
+    Visit { has_failed: true }
   }
 
+  if visit.found_locked { @locked_pairs.push((isbn, name)) }
   @agenda.charge(name, Clock.monotonic() - began)
-  is_confirmed
-}
-
-// Checks on a pair that was locked. A process that outlives its supervisor may keep it so, with
-// nobody to enforce its time limit. Returns true if one had run for too long, and has been ended.
-fn free_pair(isbn: Isbn, name: StoreName, store: Store) -> Bool {
-  if not folder.load_book(isbn).is_pending(name) { return false }
-  if folder.is_held(isbn, folder.patience) { fail folder.Held { isbn } }
-  Mark.of(isbn, name).end_processes(Duration.from_seconds(store.timeout_seconds) + time_to_stop)
+  not visit.has_failed
 }
 
 // Sends a pair's changes until none are left, one gets no answer, or another sender has the pair.
-fn Sender.drain(edit self, isbn: Isbn, name: StoreName, store: Store) -> Bool {
-  var all_confirmed = true
+fn drain(isbn: Isbn, name: StoreName, store: Store, pace: Pace) -> Visit {
+  var has_failed = false
 
-  // This looks again after each unlocking. So if another sender queued a change, and passed the
-  // pair over because it was locked, that change isn't left behind.
-  while not tasks.is_canceled() and folder.load_book(isbn).is_due(name, @pace, Clock.now()) {
-    outcome = deliver_next(isbn, name, store, @pace) else {
-      @locked.push((isbn, name))
-      break
-    }
-
-    match outcome {
-      :confirmed => {}
-      :rejected(_) => all_confirmed = false
-      :no_answer(_) => return false
+  // This looks again once each delivery has unlocked the pair. So if another sender queued a change
+  // meanwhile, and found the pair locked, that change isn't left behind.
+  while not tasks.is_canceled() and folder.load_book(isbn).is_due(name, pace, Clock.now()) {
+    match deliver_next(isbn, name, store, pace) {
+      :made(:confirmed) => {}
+      :made(:rejected(_)) => has_failed = true
+      :made(:no_answer(_)) => return Visit { has_failed: true }
+      :pair_locked => return Visit { has_failed, found_locked: true }
+      :no_longer_due => break
     }
   }
 
-  all_confirmed
+  Visit { has_failed }
 }
 
-// Returns none if another sender has the pair, or has just had its turn at it.
-fn deliver_next(isbn: Isbn, name: StoreName, store: Store, pace: Pace) -> Outcome? {
+// A locked pair is left to whoever has it, unless they're stuck. This looks for two signs of that.
+fn check_on_locked_pair(isbn: Isbn, name: StoreName, store: Store, pace: Pace) -> Visit {
+  if not folder.load_book(isbn).is_pending(name) { return Visit {} }
+
+  // Its sender may have been suspended as it saved the book. That's reported like any held book.
+  if folder.is_held(isbn, folder.patience) { fail folder.Held { isbn } }
+
+  // A process that outlives its supervisor keeps the lock, with nobody to enforce its time limit.
+  overdue = Duration.from_seconds(store.timeout_seconds) + time_to_stop
+  if Mark.of(isbn, name).end_processes(overdue) { drain(isbn, name, store, pace) } else { Visit {} }
+}
+
+fn deliver_next(isbn: Isbn, name: StoreName, store: Store, pace: Pace) -> Attempt {
   // The pair is locked before its next delivery is chosen.
   claim before record_attempt(book, at, _, _) { folder.lock_pair(book, at) returned some(_) }
 
   // The command gets that lock.
-  claim before commands.run(at, _, book, _, held, _) {
+  claim before commands.run(at, _, book, _, given, _) {
     any folder.lock_pair(locked_book, locked_at) returned taken {
-      locked_book == book and locked_at == at and taken is some(mine) and mine.file == held.file
+      locked_book == book and locked_at == at and taken is some(mine) and mine.file == given.file
     }
   }
 
@@ -159,9 +176,9 @@ fn deliver_next(isbn: Isbn, name: StoreName, store: Store, pace: Pace) -> Outcom
     commands.run(at, _, isbn, sent, _, _) returned recorded
   }
 
-  lock = try folder.lock_pair(isbn, name)
+  lock = folder.lock_pair(isbn, name) else return :pair_locked
   is_repeat = folder.load_book(isbn).in_flight(name) is not none
-  delivery = try record_attempt(isbn, name, store, pace)
+  delivery = record_attempt(isbn, name, store, pace) else return :no_longer_due
 
   // A signal doesn't interrupt a delivery, which has its store's time limit.
   outcome = tasks.uncanceled(forever, () => {
@@ -192,7 +209,7 @@ fn deliver_next(isbn: Isbn, name: StoreName, store: Store, pace: Pace) -> Outcom
   }
 
   Log.line(system.unquoted_line("{isbn} {name}: {delivery.change}: {ending}"))
-  outcome
+  :made(outcome)
 }
 
 fn record_attempt(isbn: Isbn, name: StoreName, store: Store, pace: Pace) -> Delivery? {
@@ -201,7 +218,7 @@ fn record_attempt(isbn: Isbn, name: StoreName, store: Store, pace: Pace) -> Deli
     last folder.encode_book(saved) returned _ and saved.in_flight(name) == delivery
   }
 
-  // Another sender may have just had its turn, so the delay is judged on the book that's saved.
+  // Another sender may have just tried the pair, so the delay is judged on the book that's saved.
   claim before Book.start(latest, at, _) {
     any Clock.now() returned time { latest.is_due(at, pace, time) }
   }
