@@ -3,8 +3,10 @@ import file_details
 import io
 import system
 import server/scenarios { main_host, read_file, run_command, start_command, wait, write_file }
-import ./helpers { drop, list, novel, saved_book, stores_json, trilogy, withdraw }
-import ./main as outbox
+import ./helpers { allow_all, deny, drop, list, novel, saved_book, trilogy, withdraw }
+import ./shops { FakeShops, Shops, with_shops }
+
+with Shops = FakeShops {}
 
 type Breakage = plain_file | link_to_nothing | link_to_file | link_to_itself | pipe | unreadable
 
@@ -30,7 +32,7 @@ fn Breakage.apply(self, name: Str) {
     }
   })
 
-  if self is :unreadable { main_host().edit_disk(disk => disk.denied.push(name)) }
+  if self is :unreadable { deny(name) }
 }
 
 fn kind_of(name: Str) -> system.FileKind? {
@@ -41,17 +43,11 @@ fn kind_of(name: Str) -> system.FileKind? {
 
 // One book is queued, and another has finished rows.
 fn with_queue(scene: fn()) {
-  scenarios.run(outbox.main, autostart: false, other_programs: _ => confirm(), () => {
-    write_file("stores.json", stores_json)
+  with_shops(() => {
     drop("new.json", [list(novel, "59.70"), list(trilogy, "93"), withdraw(trilogy)])
     expect run_command("send --store jd").exit_code == 0
     scene()
   })
-}
-
-fn confirm() -> u8 {
-  _ = io.read_stdin() catch _ { return 1 }
-  0
 }
 
 test "however a folder is broken, each command does the rest, and reports it if it reads it"
@@ -96,7 +92,7 @@ test "however the inbox is broken, a watcher delivers, and collects once it's ba
     wait(2s)
     expect watcher.stderr().contains("inbox") and not saved_book(novel).is_pending("dangdang")
 
-    main_host().edit_disk(disk => disk.denied.clear())
+    allow_all()
     main_host().run_function(() => io.remove("inbox") catch e { panic("{e}") })
     drop("again.json", [list(trilogy, "80")])
     wait(11s)

@@ -1,7 +1,8 @@
 // What the tests of the whole program share.
 import json
-import server/scenarios { CommandResult, main_host, read_file, write_file }
+import server/scenarios { CommandResult, main_host, read_file, run_command, write_file }
 import ./books { Book }
+import ./main as outbox
 
 pub const novel = "9787020002207"
 pub const satire = "9787020024759"
@@ -11,6 +12,23 @@ pub const stores_json = """
   \{"dangdang": \{"accepts": "fields", "command": ["dangdang"]},
    "jd": \{"accepts": "records", "command": ["jd"]}}
   """
+
+// A file that's this old is due even if a simulation sets the clock back.
+pub const long_ago = 1000 * 24h
+
+// Plays a scene on a simulated machine that has the real main, and a folder with only stores.json.
+pub fn with_outbox(
+  other_programs: concurrent fn(Str) -> u8 = scenarios.no_other_programs,
+  scene: fn(),
+) {
+  scenarios.run(
+    outbox.main,
+    autostart: false,
+    files: [("stores.json", stores_json)],
+    other_programs: other_programs,
+    scene,
+  )
+}
 
 pub fn list(isbn: Str, price: Str) -> Text {
   "\{\"action\":\"list\",\"isbn\":\"{isbn}\",\"title\":\"红楼梦\",\"author\":\"曹雪芹\",\"price\":{price}}"
@@ -32,6 +50,12 @@ pub fn drop(name: Str, changes: [Text], age: Duration = 0s) {
   write_file("inbox/{name}", contents)
 }
 
+// Drops a file, runs a sender, and returns its exit code.
+pub fn send(changes: [Text], age: Duration = 0s) -> Int {
+  drop("change.json", changes, age)
+  run_command("send").exit_code
+}
+
 pub fn saved_book(isbn: Str) -> Book {
   saved = read_file("state/books/{isbn}.json") else return Book.new()
   json.try_decode<Book>(saved) else panic("the book is damaged")
@@ -40,6 +64,23 @@ pub fn saved_book(isbn: Str) -> Book {
 pub fn files_in(folder: Str) -> List<Text> {
   paths = main_host().edit_disk(disk => disk.files.keys())
   paths.filter_map(path => copy path.strip_prefix("{folder}/")).sorted()
+}
+
+pub fn all_files() -> Map<Text, List<u8>> { main_host().edit_disk(disk => copy disk.files) }
+
+pub fn deny(path: Str) { main_host().edit_disk(disk => disk.denied.push(path)) }
+
+pub fn allow_all() { main_host().edit_disk(disk => disk.denied.clear()) }
+
+// The test runs once with the book's file unreadable, and once with each kind of damage.
+pub fn spoil_book(isbn: Str) {
+  path = "state/books/{isbn}.json"
+  if each(false, true) { deny(path) } else { write_file(path, each("", "?")) }
+}
+
+pub fn cut_power() {
+  main_host().power_loss()
+  main_host().start()
 }
 
 // A simulation may suspend a run for seconds as it saves a book. Nothing else excuses a failure.

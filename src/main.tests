@@ -1,13 +1,10 @@
 // These tests run the real main on a simulated machine. The scripts in test/ use real processes.
 import sim
 import tasks
-import server/scenarios {
-  main_host, read_file, remove_file, run_command, start_command, wait, write_file,
-}
-import ./helpers { drop, files_in, list, novel, price, saved_book, stores_json, trilogy, withdraw }
-
-fn with_outbox(scene: fn()) {
-  scenarios.run(main, autostart: false, files: [("stores.json", stores_json)], scene)
+import server/scenarios { read_file, remove_file, run_command, start_command, wait, write_file }
+import ./helpers {
+  allow_all, cut_power, deny, drop, files_in, list, long_ago, novel, price, saved_book, trilogy,
+  with_outbox, withdraw,
 }
 
 fn refusal() -> Text {
@@ -90,9 +87,9 @@ test "no file is taken while it can't be told from a copy" with scenarios {
     Draft.listing.drop_as("new.json")
     expect run_command("collect").exit_code == 0
     Draft.listing.drop_as("copy.json")
-    main_host().edit_disk(disk => disk.denied.push("accepted"))
+    deny("accepted")
     expect run_command("collect").exit_code == 1 and files_in("state/taken") == ["copy.json"]
-    main_host().edit_disk(disk => disk.denied.clear())
+    allow_all()
     expect run_command("collect").exit_code == 0
     expect_queued_once([:listing])
   })
@@ -193,11 +190,6 @@ test "whatever fails, each file is taken whole and once" with scenarios {
   })
 }
 
-fn cut_power() {
-  main_host().power_loss()
-  main_host().start()
-}
-
 // What a killed run left unsynced looks saved to the next run, which mustn't build on it.
 test "a file that's accepted after a killed run survives a power cut" with scenarios {
   with_outbox(() => {
@@ -214,7 +206,7 @@ test "whatever fails, a refused file is kept with its reason, and none of it is 
     with scenarios {
   with_outbox(() => {
     // It's old, so that it has the same reason even if the clock is set back as it's taken.
-    drop("a.json", [list(trilogy, "93"), price(novel, "49")], age: 1000 * 24h)
+    drop("a.json", [list(trilogy, "93"), price(novel, "49")], long_ago)
     dropped = read_file("inbox/a.json")
     _ = simulate(() => run_command("collect"))
 

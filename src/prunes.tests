@@ -1,10 +1,12 @@
 // These tests run the real main on a simulated machine.
-import io
 import sim
 import tasks
-import server/scenarios { CommandResult, main_host, run_command, start_command, wait, write_file }
-import ./helpers { did_all_it_could, drop, list, novel, saved_book, stores_json, trilogy, withdraw }
-import ./main as outbox
+import server/scenarios { CommandResult, run_command, start_command, wait, write_file }
+import ./helpers {
+  all_files, cut_power, did_all_it_could, drop, list, long_ago, novel, saved_book, send, spoil_book,
+  stores_json, trilogy, with_outbox, withdraw,
+}
+import ./shops { FakeShops, Shops, with_catalog }
 
 const nothing_removed = "ISBN  STORE\nrows removed: 0\n"
 
@@ -15,45 +17,11 @@ const all_rows: List<Text> = [
   "{trilogy} jd",
 ]
 
-port Shops {
-  receive(line: Str) -> u8
-}
-
-shared type FakeShops { jd_exit_code: u8 = 0 }
-
-FakeShops is Shops {
-  fn receive(edit self, line: Str) -> u8 {
-    if line.contains(`"jd"`) { @jd_exit_code } else { 0 }
-  }
-}
-
 with Shops = FakeShops {}
-
-fn store_command() -> u8 {
-  input = io.read_stdin() catch _ { return 1 }
-  Shops.receive(input.utf8_lossy())
-}
-
-// Files are this old, so that they're due even if a simulation sets the clock back.
-const age = 1000 * 24h
-
-fn send(changes: [Text]) {
-  drop("change.json", changes, age)
-  _ = run_command("send")
-}
-
-// Two books are on sale at dangdang and jd.
-fn with_catalog(scene: fn()) {
-  scenarios.run(outbox.main, autostart: false, other_programs: _ => store_command(), () => {
-    write_file("stores.json", stores_json)
-    send([list(novel, "59.70"), list(trilogy, "93")])
-    scene()
-  })
-}
 
 fn with_finished_rows(scene: fn()) {
   with_catalog(() => {
-    send([withdraw(novel), withdraw(trilogy)])
+    _ = send([withdraw(novel), withdraw(trilogy)], long_ago)
     scene()
   })
 }
@@ -68,10 +36,8 @@ fn removed_in(result: CommandResult) -> List<Text> { rows_in(result, 1) }
 
 fn shown_rows() -> List<Text> { rows_in(run_command("status"), 2) }
 
-fn all_files() -> Map<Text, List<u8>> { main_host().edit_disk(disk => copy disk.files) }
-
 test "an outbox that has never been used has nothing to remove" with scenarios {
-  scenarios.run(outbox.main, autostart: false, files: [("stores.json", stores_json)], () => {
+  with_outbox(() => {
     expect run_command("prune") == CommandResult { stdout: nothing_removed }
   })
 }
@@ -98,8 +64,8 @@ test "finished rows stay until a prune, and a second one changes nothing" with s
 
 test "a row that's in flight or rejected stays as it is, beside one that's removed" with scenarios {
   with_catalog(() => {
-    Shops.jd_exit_code = each(1, 65)
-    send([withdraw(novel)])
+    Shops.exit_code_at_jd = each(1, 65)
+    _ = send([withdraw(novel)], long_ago)
     at_jd = run_command("status --store jd")
     expect removed_in(run_command("prune")) == ["{novel} dangdang"]
     expect shown_rows() == all_rows[1..] and run_command("status --store jd") == at_jd
@@ -131,12 +97,7 @@ test "--store limits it, and a store that isn't configured is only covered witho
 
 test "a damaged or unreadable book is reported, and the others are still done" with scenarios {
   with_finished_rows(() => {
-    if each(false, true) {
-      main_host().edit_disk(disk => disk.denied.push("state/books/{novel}.json"))
-    } else {
-      write_file("state/books/{novel}.json", "?")
-    }
-
+    spoil_book(novel)
     result = run_command("prune")
     expect result.exit_code == 1 and result.stderr.contains(novel)
     expect removed_in(result) == all_rows[2..] and shown_rows() == []
@@ -158,13 +119,12 @@ test "whatever fails, running a prune again finishes it, and a power cut then lo
     with scenarios {
   set_time_limit(120s)
   with_catalog(() => {
-    Shops.jd_exit_code = 65
-    send([withdraw(novel), withdraw(trilogy)])
+    Shops.exit_code_at_jd = 65
+    _ = send([withdraw(novel), withdraw(trilogy)], long_ago)
     at_jd = run_command("status --store jd")
     first = simulate(() => run_command("prune"))
     if first.exit_code != 0 { expect run_command("prune").exit_code == 0 }
-    main_host().power_loss()
-    main_host().start()
+    cut_power()
     expect run_command("status") == at_jd
   })
 }
@@ -172,8 +132,8 @@ test "whatever fails, running a prune again finishes it, and a power cut then lo
 test "two prunes and two senders at once remove each row once, when it's finished" with scenarios {
   set_time_limit(120s)
   with_catalog(() => {
-    send([withdraw(novel)])
-    drop("recall.json", [withdraw(trilogy)], age)
+    _ = send([withdraw(novel)], long_ago)
+    drop("recall.json", [withdraw(trilogy)], long_ago)
     expect run_command("collect").exit_code == 0
     commands = ["send", "prune", "prune", "send"]
     results = simulate(only: [], () => tasks.map_index(4, at => run_command(commands[at])))
@@ -187,7 +147,7 @@ test "two prunes and two senders at once remove each row once, when it's finishe
 }
 
 fn drop_new_edition() {
-  drop("again.json", [list(novel, "65"), list(trilogy, "65")], age)
+  drop("again.json", [list(novel, "65"), list(trilogy, "65")], long_ago)
 }
 
 fn has_new_edition() -> Bool { run_command("status").stdout.count("¥65.00") == 4 }

@@ -3,16 +3,11 @@ import file_details
 import io
 import sim
 import server/scenarios { main_host, read_file, run_command, write_file }
-import ./helpers { drop, files_in, list, satire, stores_json }
-import ./main as outbox
+import ./helpers { cut_power, drop, files_in, list, satire, with_outbox }
 
 const original = `{"date": "2026-12-02T09:00:00+08:00", "changes": [{"action": "price", "isbn": "9787020024759", "price": 35}]}`
 const first_name = "a-ffe26aa92efd3a2d.json"
 const unlisted = "9787020024759: it isn't listed at any store"
-
-fn with_outbox(scene: fn()) {
-  scenarios.run(outbox.main, autostart: false, files: [("stores.json", stores_json)], scene)
-}
 
 fn refuse_original() {
   write_file("inbox/a.json", original)
@@ -159,8 +154,7 @@ test "whatever fails, a correction is kept, and so is the copy, once" with scena
     write_file("inbox/a.json", original)
     _ = simulate(() => run_command("collect"))
     _ = run_command("collect")
-    main_host().power_loss()
-    main_host().start()
+    cut_power()
     _ = run_command("collect")
     expect read_file("refused/{first_name}") == "my own words"
     [copy_name] = copies_of_original() else panic("the copy isn't kept once")

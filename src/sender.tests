@@ -1,155 +1,65 @@
 // These tests run the real main against fake stores, whose commands are simulated processes.
-import io
-import json
 import sim
 import tasks
 import server/scenarios { main_host, read_file, run_command, start_command, wait, write_file }
 import ./folder
 import ./helpers {
-  did_all_it_could, drop, files_in, list, novel, only_at, price, satire, saved_book, stores_json,
-  trilogy, unsaved_answers, withdraw,
+  allow_all, deny, did_all_it_could, drop, files_in, list, novel, only_at, price, satire,
+  saved_book, stores_json, trilogy, unsaved_answers, with_outbox, withdraw,
 }
-import ./main as outbox
+import ./shops { FakeShops, Shops, send_to_shops, store_command, with_shops }
 import ./turns
-
-port Shops {
-  receive(line: Str) -> Duration
-  answer(line: Str) -> u8
-}
-
-// `shown` has each store's price for each book that it lists.
-shared type FakeShops {
-  received: List<Text> = [],
-  shown: Map<(Text, Text), Text> = Map(),
-  revisions: Map<(Text, Text), Int> = Map(),
-  delay: Duration = 0s,
-  exit_code: u8 = 0,
-  rejected_action: Text? = none,
-}
-
-data Heard is json.Json {
-  store: Text,
-  isbn: Text,
-  revision: Int,
-  action: Text,
-  price: json.RawJson?,
-}
-
-fn hear(line: Str) -> Heard {
-  json.try_decode<Heard>(line) else panic("the message is invalid")
-}
-
-FakeShops is Shops {
-  fn receive(edit self, line: Str) -> Duration {
-    heard = hear(line)
-    @received.push("{heard.store} {heard.action} {heard.price?.text() else "-"}")
-    @delay
-  }
-
-  // It carries out whatever it doesn't reject, even if it then reports a failure.
-  fn answer(edit self, line: Str) -> u8 {
-    heard = hear(line)
-    pair = (heard.store, heard.isbn)
-
-    // Nothing older follows something newer.
-    expect heard.revision >= (@revisions.get(pair) else 0)
-    expect heard.action != "price" or (heard.store == "dangdang" and @shown.has(pair))
-    @revisions[pair] = heard.revision
-    if @exit_code == 65 or @rejected_action == heard.action { return 65 }
-    if heard.price is some(amount) {
-      @shown[pair] = amount.text()
-    } else {
-      @shown.swap_remove(pair)
-    }
-
-    @exit_code
-  }
-}
 
 with Shops = FakeShops {}
 
-fn store_command() -> u8 {
-  input = io.read_stdin() catch _ { return 1 }
-  line = input.utf8() else return 1
-  if not line.ends_with("\n") { return 1 }  // Its sender was killed.
-  if tasks.sleep(Shops.receive(line)) is not :woke { return 1 }
-  exit_code = Shops.answer(line)
-  if exit_code != 0 { io.print_error("calling the store\n定价过低") }
-  exit_code
-}
-
-// Plays a run that's suspended as it saves the novel.
-fn hold_novel() -> u8 {
-  folder.update_book(novel, forever, (edit _) => { _ = tasks.sleep(24h) }) catch _ { return 1 }
-  0
-}
-
-fn with_shops(scene: fn()) {
-  scenarios.run(
-    outbox.main,
-    autostart: false,
-    files: [("stores.json", stores_json)],
-    other_programs: name => if name == "holder" { hold_novel() } else { store_command() },
-    scene,
-  )
-}
-
-// Drops a file, runs a sender, and returns its exit code and what the stores received.
-fn send(changes: [Text]) -> (Int, List<Text>) {
-  wait(1s)
-  Shops.received.clear()
-  drop("change.json", changes)
-  (run_command("send").exit_code, Shops.received.sorted())
-}
-
 test "changes are combined in the way that each store accepts" with scenarios {
   with_shops(() => {
-    expect send([list(novel, "59.70"), price(novel, "55")])
+    expect send_to_shops([list(novel, "59.70"), price(novel, "55")])
       == (0, ["dangdang list 55.00", "jd list 55.00"])
-    expect send([price(novel, "49"), price(novel, "45")])
+    expect send_to_shops([price(novel, "49"), price(novel, "45")])
       == (0, ["dangdang price 45.00", "jd list 45.00"])
-    expect send([price(novel, "39"), withdraw(novel)])
+    expect send_to_shops([price(novel, "39"), withdraw(novel)])
       == (0, ["dangdang withdraw -", "jd withdraw -"])
-    expect send([list(novel, "59.70"), withdraw(novel)]) == (0, [])
+    expect send_to_shops([list(novel, "59.70"), withdraw(novel)]) == (0, [])
   })
 }
 
 test "a listing that got no answer is still withdrawn" with scenarios {
   with_shops(() => {
     Shops.exit_code = 1
-    expect send([list(novel, "59.70")]) == (1, ["dangdang list 59.70", "jd list 59.70"])
+    expect send_to_shops([list(novel, "59.70")]) == (1, ["dangdang list 59.70", "jd list 59.70"])
     expect saved_book(novel).attempts["jd"].failure?.reason == "exit code 1: 定价过低"
     expect saved_book(novel).pairs["jd"].confirmed is none and Shops.shown.size == 2
 
     Shops.exit_code = 0
-    expect send([withdraw(novel)]).0 == 0 and Shops.shown.is_empty()
+    expect send_to_shops([withdraw(novel)]).0 == 0 and Shops.shown.is_empty()
   })
 }
 
 test "a rejected change isn't sent again" with scenarios {
   with_shops(() => {
     Shops.exit_code = 65
-    expect send([list(novel, "0.01")]).0 == 1
+    expect send_to_shops([list(novel, "0.01")]).0 == 1
     expect saved_book(novel).pairs["jd"].rejected?.reason == "定价过低"
-    expect send([]) == (0, [])
+    expect send_to_shops([]) == (0, [])
   })
 }
 
 test "what's waiting behind a rejected change is sent in the same run" with scenarios {
   with_shops(() => {
     Shops.exit_code = 1
-    expect send([list(novel, "59.70")]).0 == 1
+    expect send_to_shops([list(novel, "59.70")]).0 == 1
     Shops.exit_code = 65
-    expect send([price(novel, "49")])
+    expect send_to_shops([price(novel, "49")])
       == (1, ["dangdang list 49.00", "dangdang list 59.70", "jd list 49.00", "jd list 59.70"])
   })
 }
 
 test "a withdrawn book is off sale, even if the store rejects its next listing" with scenarios {
   with_shops(() => {
-    expect send([list(novel, "59.70")]).0 == 0
+    expect send_to_shops([list(novel, "59.70")]).0 == 0
     Shops.rejected_action = "list"
-    expect send([withdraw(novel), list(novel, "79")]).0 == 1
+    expect send_to_shops([withdraw(novel), list(novel, "79")]).0 == 1
     expect Shops.shown.is_empty()
   })
 }
@@ -162,30 +72,30 @@ test "a refused file or a damaged book is reported, and the other books are sent
       write_file("state/books/{trilogy}.json", "?")
     }
 
-    expect send([list(novel, "59.70")]) == (1, ["dangdang list 59.70", "jd list 59.70"])
+    expect send_to_shops([list(novel, "59.70")]) == (1, ["dangdang list 59.70", "jd list 59.70"])
   })
 }
 
 test "a store that's removed gets nothing until it's back, and then what it missed" with scenarios {
   with_shops(() => {
-    expect send([list(novel, "59.70")]).0 == 0
+    expect send_to_shops([list(novel, "59.70")]).0 == 0
     write_file("stores.json", `{"dangdang": {"accepts": "fields", "command": ["dangdang"]}}`)
-    expect send([withdraw(novel)]) == (0, ["dangdang withdraw -"])
+    expect send_to_shops([withdraw(novel)]) == (0, ["dangdang withdraw -"])
     write_file("stores.json", stores_json)
-    expect send([]) == (0, ["jd withdraw -"])
+    expect send_to_shops([]) == (0, ["jd withdraw -"])
   })
 }
 
 test "a store that's removed while a book is listed again gets the new record when it's back"
     with scenarios {
   with_shops(() => {
-    expect send([list(novel, "59.70")]).0 == 0
+    expect send_to_shops([list(novel, "59.70")]).0 == 0
     write_file("stores.json", `{"dangdang": {"accepts": "fields", "command": ["dangdang"]}}`)
     is_withdrawn = each(false, true)
-    expect send([if is_withdrawn { withdraw(novel) } else { price(novel, "49") }]).0 == 0
-    expect send([list(novel, "80")]) == (0, ["dangdang list 80.00"])
+    expect send_to_shops([if is_withdrawn { withdraw(novel) } else { price(novel, "49") }]).0 == 0
+    expect send_to_shops([list(novel, "80")]) == (0, ["dangdang list 80.00"])
     write_file("stores.json", stores_json)
-    expect send([]).0 == 0
+    expect send_to_shops([]).0 == 0
     expect Shops.received
       == if is_withdrawn { ["jd withdraw -", "jd list 80.00"] } else { ["jd list 80.00"] }
   })
@@ -208,7 +118,7 @@ test "an answer isn't recorded in a book that was restored during the delivery" 
 test "a sender takes turns between stores that are equally slow" with scenarios {
   with_shops(() => {
     Shops.delay = 10s
-    expect send([list(novel, "59.70"), list(trilogy, "93")]).0 == 0
+    expect send_to_shops([list(novel, "59.70"), list(trilogy, "93")]).0 == 0
     expect Shops.received[..2] == ["dangdang list 59.70", "jd list 59.70"]
   })
 }
@@ -216,7 +126,7 @@ test "a sender takes turns between stores that are equally slow" with scenarios 
 test "a command that hangs is stopped, and its delivery stays in flight" with scenarios {
   with_shops(() => {
     Shops.delay = 1h
-    expect send([list(novel, "59.70")]).0 == 1
+    expect send_to_shops([list(novel, "59.70")]).0 == 1
     expect saved_book(novel).in_flight("jd") is not none and Shops.shown.is_empty()
   })
 }
@@ -229,7 +139,7 @@ test "a second sender passes over a locked pair, and the first sends what it que
     first = start_command("send")
     wait(5s)
     Shops.delay = 0s
-    expect send([price(novel, "49"), price(novel, "45")]) == (0, ["jd list 45.00"])
+    expect send_to_shops([price(novel, "49"), price(novel, "45")]) == (0, ["jd list 45.00"])
     expect first.wait_for_exit(1m) == 0
     expect Shops.received == ["jd list 45.00", "dangdang price 45.00"]
   })
@@ -260,19 +170,19 @@ test "whatever fails, a listing that may have arrived is withdrawn" with scenari
     drop("new.json", [list(novel, "59.70")])
     expect run_command("collect").exit_code == 0
     _ = simulate(() => run_command("send"))
-    expect send([withdraw(novel)]).0 == 0 and Shops.shown.is_empty()
+    expect send_to_shops([withdraw(novel)]).0 == 0 and Shops.shown.is_empty()
   })
 }
 
 test "whatever fails, three senders leave every store with the last prices" with scenarios {
   set_time_limit(120s)
   with_shops(() => {
-    expect send([list(novel, "59.70"), list(trilogy, "93")]).0 == 0
+    expect send_to_shops([list(novel, "59.70"), list(trilogy, "93")]).0 == 0
     wait(1s)
     drop("sale.json", [price(novel, "49"), price(trilogy, "80")])
     expect run_command("collect").exit_code == 0
     _ = simulate(() => tasks.map_index(3, _ => run_command("send")))
-    expect send([price(novel, "45")]).0 == 0
+    expect send_to_shops([price(novel, "45")]).0 == 0
     for store in ["dangdang", "jd"] {
       expect Shops.shown[(store, novel)] == "45.00" and Shops.shown[(store, trilogy)] == "80.00"
     }
@@ -457,6 +367,12 @@ test "wherever a prune is suspended, it holds up only its own book" with scenari
   check_suspended_anywhere(:prune)
 }
 
+// Plays a run that's suspended as it saves the novel.
+fn hold_novel() -> u8 {
+  folder.update_book(novel, forever, (edit _) => { _ = tasks.sleep(24h) }) catch _ { return 1 }
+  0
+}
+
 fn start_holding_novel() -> scenarios.HostProcess {
   holder = start_command("", program: "holder")
   wait(100ms)
@@ -464,11 +380,14 @@ fn start_holding_novel() -> scenarios.HostProcess {
 }
 
 fn with_two_books_queued(scene: fn()) {
-  with_shops(() => {
-    drop("new.json", [list(novel, "59.70"), list(trilogy, "93")], age: 1h)
-    expect run_command("collect").exit_code == 0
-    scene()
-  })
+  with_outbox(
+    name => if name == "holder" { hold_novel() } else { store_command() },
+    () => {
+      drop("new.json", [list(novel, "59.70"), list(trilogy, "93")], age: 1h)
+      expect run_command("collect").exit_code == 0
+      scene()
+    },
+  )
 }
 
 test "a book is waited for briefly, and only once for all its stores" with scenarios {
@@ -621,12 +540,12 @@ test "a watcher comes back to a book that it couldn't read" with scenarios {
   with_shops(() => {
     drop("new.json", [list(novel, "59.70")])
     expect run_command("collect").exit_code == 0
-    main_host().edit_disk(disk => disk.denied.push("state/books/{novel}.json"))
+    deny("state/books/{novel}.json")
     _ = start_command("watch --store jd")
     wait(5s)
     expect Shops.received == []
 
-    main_host().edit_disk(disk => disk.denied.clear())
+    allow_all()
     wait(5m)
     expect Shops.received == ["jd list 59.70"]
   })

@@ -1,27 +1,17 @@
 import exec { Script }
 import sim
-import server/scenarios { main_host, run_command, wait, write_file }
-import ./helpers { drop, list, novel, price, stores_json, trilogy, withdraw }
-import ./main as outbox
-
-fn with_outbox(scene: fn()) {
-  scenarios.run(outbox.main, autostart: false, files: [("stores.json", stores_json)], scene)
-}
+import server/scenarios { run_command, wait, write_file }
+import ./helpers { drop, list, novel, price, send, spoil_book, trilogy, with_outbox, withdraw }
 
 fn ending(code: Int, said: Str) -> Script { Script { code, steps: [:read_to_end, :stderr(said)] } }
-
-fn send(changes: [Text]) {
-  drop("change.json", changes)
-  _ = run_command("send")
-}
 
 test "the table has what's confirmed, in flight, waiting and rejected" with scenarios {
   with_outbox(() => {
     for store in ["dangdang", "jd"] { Exec.register(store, ending(0, "")) }
-    send([list(novel, "59.70")])
+    _ = send([list(novel, "59.70")])
     Exec.register("dangdang", ending(65, "定价过低\n"))
     Exec.register("jd", ending(1, "down\u{1b}[2J\n"))
-    send([price(novel, "1")])
+    _ = send([price(novel, "1")])
     drop("change.json", [price(novel, "49"), list(trilogy, "93")])
     expect run_command("collect").exit_code == 0
     expect run_command("status").stdout == """
@@ -137,12 +127,7 @@ test "a damaged or unreadable book is reported, and the others are still shown" 
   with_outbox(() => {
     drop("change.json", [list(novel, "59.70"), list(trilogy, "93")])
     expect run_command("collect").exit_code == 0
-    if each(false, true) {
-      main_host().edit_disk(disk => disk.denied.push("state/books/{novel}.json"))
-    } else {
-      write_file("state/books/{novel}.json", "")
-    }
-
+    spoil_book(novel)
     result = run_command("status")
     expect result.exit_code == 1
       and result.stderr.contains(novel)

@@ -1,65 +1,23 @@
 // These tests run the real main on a simulated machine.
-import io
 import json
 import sim
 import tasks
 import server/scenarios {
-  CommandResult, main_host, read_file, remove_file, run_command, start_command, wait, write_file,
+  CommandResult, read_file, remove_file, run_command, start_command, wait, write_file,
 }
 import ./helpers {
-  did_all_it_could, drop, files_in, list, novel, only_at, price, satire, saved_book, stores_json,
-  trilogy, unsaved_answers, withdraw,
+  all_files, cut_power, deny, did_all_it_could, drop, files_in, list, long_ago, novel, only_at,
+  price, satire, saved_book, send, spoil_book, stores_json, trilogy, unsaved_answers, withdraw,
 }
-import ./main as outbox
+import ./shops { FakeShops, Shops, with_catalog }
 
 const heading_alone = "ISBN  TITLE  WHY  CHANGE\n"
 
-port Shops {
-  receive(line: Str) -> u8
-}
-
-// `received` has what the store jd didn't reject, as in "9787020002207 2 list 59.70".
-shared type FakeShops { is_jd_suspended: Bool = false, received: List<Text> = [] }
-
-data Heard is json.Json {
-  store: Text,
-  isbn: Text,
-  revision: Int,
-  action: Text,
-  price: json.RawJson?,
-}
-
-FakeShops is Shops {
-  fn receive(edit self, line: Str) -> u8 {
-    heard = json.try_decode<Heard>(line) else panic("the message is invalid")
-    if heard.store != "jd" { return 0 }
-    if @is_jd_suspended { return 65 }
-    @received.push("{heard.isbn} {heard.revision} {heard.action} {heard.price?.text() else "-"}")
-    0
-  }
-}
-
 with Shops = FakeShops {}
 
-fn store_command() -> u8 {
-  input = io.read_stdin() catch _ { return 1 }
-  Shops.receive(input.utf8_lossy())
-}
-
-// Files are this old, so that they're due even if a simulation sets the clock back.
-const age = 1000 * 24h
-
-fn send(changes: [Text]) {
-  drop("change.json", changes, age)
-  _ = run_command("send")
-}
-
 // Two books are on sale at dangdang and jd, and then tmall is added.
-fn with_catalog(scene: fn()) {
-  scenarios.run(outbox.main, autostart: false, other_programs: _ => store_command(), () => {
-    write_file("stores.json", stores_json)
-    send([list(novel, "59.70"), list(trilogy, "93")])
-    Shops.received.clear()
+fn with_three_stores(scene: fn()) {
+  with_catalog(() => {
     tmall = `{"tmall": {"accepts": "fields", "command": ["tmall"]}, "dangdang"`
     write_file("stores.json", stores_json.replace(`{"dangdang"`, tmall))
     scene()
@@ -70,21 +28,25 @@ fn isbns_in(result: CommandResult) -> List<Text> {
   result.stdout.lines().filter(line => line.starts_with("978")).map(line => copy line[..13])
 }
 
-fn all_files() -> Map<Text, List<u8>> { main_host().edit_disk(disk => copy disk.files) }
+// Returns what jd hasn't rejected, as in "9787020002207 2 list 59.70".
+fn done_at_jd() -> List<Text> {
+  at_jd = Shops.carried_out.filter(heard => heard.store == "jd")
+  at_jd.map(heard => "{heard.isbn} {heard.revision} {heard.change()}")
+}
 
 test "a store that's missing nothing gets a heading and a count" with scenarios {
-  with_catalog(() => {
+  with_three_stores(() => {
     expect run_command("sync --store {each("jd", "tmall")}")
       == CommandResult { stdout: "{heading_alone}books queued: 0\n" }
   })
 }
 
 test "the options combine, each row has the queued title, and nothing is sent" with scenarios {
-  with_catalog(() => {
-    Shops.is_jd_suspended = true
-    send([list(trilogy, "79").replace("红楼梦", "三体")])
+  with_three_stores(() => {
+    Shops.exit_code_at_jd = 65
+    _ = send([list(trilogy, "79").replace("红楼梦", "三体")], long_ago)
     drop("new.json", [only_at("dangdang", list(satire, "39"))])
-    Shops.is_jd_suspended = false
+    Shops.exit_code_at_jd = none
     command = "sync --store jd --like dangdang --all"
     expect run_command(command).stdout == """
       ISBN           TITLE   WHY       CHANGE
@@ -94,7 +56,7 @@ test "the options combine, each row has the queued title, and nothing is sent" w
       books queued: 3
 
       """
-    expect saved_book(novel).is_pending("jd") and Shops.received == []
+    expect saved_book(novel).is_pending("jd") and done_at_jd() == []
 
     before = all_files()
     expect run_command(command).stdout == "{heading_alone}books queued: 0\n"
@@ -103,10 +65,10 @@ test "the options combine, each row has the queued title, and nothing is sent" w
 }
 
 test "a withdrawal has the title that the status shows, which may be none" with scenarios {
-  with_catalog(() => {
-    Shops.is_jd_suspended = true
-    send([list(satire, "39")])
-    send([withdraw(novel), withdraw(satire)])
+  with_three_stores(() => {
+    Shops.exit_code_at_jd = 65
+    _ = send([list(satire, "39")], long_ago)
+    _ = send([withdraw(novel), withdraw(satire)], long_ago)
     expect run_command("sync --store jd").stdout == """
       ISBN           TITLE   WHY       CHANGE
       9787020002207  红楼梦  rejected  withdraw
@@ -118,7 +80,7 @@ test "a withdrawal has the title that the status shows, which may be none" with 
 }
 
 test "--only and --except may be repeated and have hyphens, and --except wins" with scenarios {
-  with_catalog(() => {
+  with_three_stores(() => {
     (options, queued) = each<(Text, List<Text>)>(
       ("--only 978-7-02-000220-7", [novel]),
       ("--only {trilogy} --only {novel} --only {novel}", [novel, trilogy]),
@@ -139,7 +101,7 @@ test "--only and --except may be repeated and have hyphens, and --except wins" w
 }
 
 test "a wrong option collects and queues nothing" with scenarios {
-  with_catalog(() => {
+  with_three_stores(() => {
     (options, message) = each(
       ("--all", "--store"),
       ("--store amazon --like jd", "no store named amazon"),
@@ -157,38 +119,28 @@ test "a wrong option collects and queues nothing" with scenarios {
 }
 
 test "a refused file or trouble with the inbox doesn't stop the sync" with scenarios {
-  with_catalog(() => {
+  with_three_stores(() => {
     drop("early.json", [price(satire, "35")])
-    if each(false, true) { main_host().edit_disk(disk => disk.denied.push("accepted")) }
+    if each(false, true) { deny("accepted") }
     result = run_command("sync --store tmall --like jd")
     expect result.exit_code == 1 and isbns_in(result) == [novel, trilogy]
   })
 }
 
 test "a damaged or unreadable book is reported, and the others are still done" with scenarios {
-  with_catalog(() => {
-    if each(false, true) {
-      main_host().edit_disk(disk => disk.denied.push("state/books/{novel}.json"))
-    } else {
-      write_file("state/books/{novel}.json", "?")
-    }
-
+  with_three_stores(() => {
+    spoil_book(novel)
     result = run_command("sync --store tmall --like jd {each("", "--dry-run")}")
     expect result.exit_code == 1 and result.stderr.contains(novel) and isbns_in(result) == [trilogy]
     expect run_command("sync --store tmall --like jd --except {novel}").exit_code == 0
   })
 }
 
-fn cut_power() {
-  main_host().power_loss()
-  main_host().start()
-}
-
 // jd has rejected a price, and a withdrawal with the listing after it. Now it takes changes again.
 fn suspend_and_restore_jd() {
-  Shops.is_jd_suspended = true
-  send([price(novel, "49"), withdraw(trilogy), list(trilogy, "79")])
-  Shops.is_jd_suspended = false
+  Shops.exit_code_at_jd = 65
+  _ = send([price(novel, "49"), withdraw(trilogy), list(trilogy, "79")], long_ago)
+  Shops.exit_code_at_jd = none
 }
 
 const caught_up: List<Text> = [
@@ -200,33 +152,33 @@ const caught_up: List<Text> = [
 test "whatever fails, running a sync again finishes it, and a power cut then loses nothing"
     with scenarios {
   set_time_limit(120s)
-  with_catalog(() => {
+  with_three_stores(() => {
     suspend_and_restore_jd()
     first = simulate(() => run_command("sync --store jd"))
     if first.exit_code != 0 { expect run_command("sync --store jd").exit_code == 0 }
     cut_power()
-    expect run_command("send").exit_code == 0 and Shops.received == caught_up
+    expect run_command("send").exit_code == 0 and done_at_jd() == caught_up
   })
 }
 
 test "two syncs and two senders at once deliver what's missing once" with scenarios {
   set_time_limit(120s)
-  with_catalog(() => {
+  with_three_stores(() => {
     suspend_and_restore_jd()
     commands = ["send", "sync --store jd", "sync --store jd", "send"]
     results = simulate(only: [], () => tasks.map_index(4, at => run_command(commands[at])))
     expect results.all(result => did_all_it_could(result))
     expect results.flat_map(result => isbns_in(result)) == [novel, trilogy]
     expect run_command("send").exit_code == 0
-    expect Set.of(Shops.received).keys().sorted() == caught_up
-    expect Shops.received.size == caught_up.size + unsaved_answers(results, "jd")
+    expect Set.of(done_at_jd()).keys().sorted() == caught_up
+    expect done_at_jd().size == caught_up.size + unsaved_answers(results, "jd")
   })
 }
 
 // If a sync like jd saw part of this, it would give tmall one old price and one new.
 fn drop_sale_at_jd() {
   changes = [novel, trilogy].map(isbn => only_at("jd", price(isbn, "10")))
-  drop("sale.json", changes, age)
+  drop("sale.json", changes, long_ago)
 }
 
 // It may have to wait for its turn, so it's left running.
@@ -243,7 +195,7 @@ fn books_on_sale_at_tmall() -> Int {
 
 test "whatever stopped a collection, a sync sees all of its file" with scenarios {
   set_time_limit(120s)
-  with_catalog(() => {
+  with_three_stores(() => {
     drop_sale_at_jd()
     _ = simulate(() => run_command("collect"))
     expect run_command("sync --store tmall --like jd").exit_code == 0
@@ -253,7 +205,7 @@ test "whatever stopped a collection, a sync sees all of its file" with scenarios
 
 test "if a sync's own collection fails, it sees all of the file or none" with scenarios {
   set_time_limit(120s)
-  with_catalog(() => {
+  with_three_stores(() => {
     drop_sale_at_jd()
     _ = simulate(() => run_command("sync --store tmall --like jd"))
     seen = [novel, trilogy].filter_map(isbn => saved_book(isbn).pairs.get("tmall")?.wanted?.price)
@@ -266,7 +218,7 @@ test "if a sync's own collection fails, it sees all of the file or none" with sc
 test "wherever a sync is suspended, a file that's collected meanwhile isn't seen in part"
     with scenarios {
   set_time_limit(120s)
-  with_catalog(() => {
+  with_three_stores(() => {
     operation = each(1..=140)
     (result, collector) = sim.pause_at_file_operation(
       operation,
@@ -304,8 +256,8 @@ fn leave_sale_half_queued() {
 
 test "a sync leaves out the books of a file that can't be finished, and does the others"
     with scenarios {
-  with_catalog(() => {
-    send([only_at("jd", list(satire, "39"))])
+  with_three_stores(() => {
+    _ = send([only_at("jd", list(satire, "39"))], long_ago)
     leave_sale_half_queued()
     write_file("state/books/{trilogy}.json", "?")
     result = run_command("sync --store tmall --like jd")
@@ -315,7 +267,7 @@ test "a sync leaves out the books of a file that can't be finished, and does the
 }
 
 test "nothing is queued behind a plan that can't be read" with scenarios {
-  with_catalog(() => {
+  with_three_stores(() => {
     write_file("state/plan.json", "?")
     before = all_files()
     result = run_command("sync --store tmall --like jd {each("", "--dry-run")}")
@@ -325,7 +277,7 @@ test "nothing is queued behind a plan that can't be read" with scenarios {
 }
 
 test "a dry run prints what a sync then queues, and collects and changes nothing" with scenarios {
-  with_catalog(() => {
+  with_three_stores(() => {
     suspend_and_restore_jd()
     drop_sale_at_jd()
     before = all_files()
@@ -338,7 +290,7 @@ test "a dry run prints what a sync then queues, and collects and changes nothing
 }
 
 test "a dry run counts all of a file that's half queued, and doesn't finish it" with scenarios {
-  with_catalog(() => {
+  with_three_stores(() => {
     leave_sale_half_queued()
     before = all_files()
     result = run_command("sync --store tmall --like jd --dry-run")
@@ -348,9 +300,9 @@ test "a dry run counts all of a file that's half queued, and doesn't finish it" 
 
 test "whatever stopped a collection, a dry run sees all of its file or none" with scenarios {
   set_time_limit(120s)
-  with_catalog(() => {
+  with_three_stores(() => {
     new_book = only_at("jd", list(satire, "10"))
-    drop("sale.json", [price(novel, "10"), price(trilogy, "10"), new_book], age)
+    drop("sale.json", [price(novel, "10"), price(trilogy, "10"), new_book], long_ago)
     _ = simulate(() => run_command("collect"))
     result = run_command("sync --store tmall --like jd --dry-run")
     expect result.exit_code == 0
@@ -362,7 +314,7 @@ test "whatever stopped a collection, a dry run sees all of its file or none" wit
 test "wherever a dry run is suspended, a file that's collected meanwhile isn't seen in part"
     with scenarios {
   set_time_limit(120s)
-  with_catalog(() => {
+  with_three_stores(() => {
     if each(false, true) { remove_file("state/intake.lock") }
     operation = each(1..=50)
     (result, collector) = sim.pause_at_file_operation(
