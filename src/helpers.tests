@@ -1,5 +1,6 @@
 // What the tests of the whole program share.
 import json
+import sim
 import server/scenarios { CommandResult, main_host, read_file, run_command, write_file }
 import ./books { Book }
 import ./main as outbox
@@ -66,6 +67,12 @@ pub fn files_in(folder: Str) -> List<Text> {
   paths.filter_map(path => copy path.strip_prefix("{folder}/")).sorted()
 }
 
+// Returns the reason for the first refused file.
+pub fn refusal() -> Text {
+  name = files_in("refused").first_where(each => each.ends_with(".txt")) else return "none"
+  read_file("refused/{name}") else panic("it was listed")
+}
+
 pub fn all_files() -> Map<Text, List<u8>> { main_host().edit_disk(disk => copy disk.files) }
 
 pub fn deny(path: Str) { main_host().edit_disk(disk => disk.denied.push(path)) }
@@ -81,6 +88,23 @@ pub fn spoil_book(isbn: Str) {
 pub fn cut_power() {
   main_host().power_loss()
   main_host().start()
+}
+
+// Runs the test once for each of `run`'s file operations, with `run` paused just before it while
+// `meanwhile` happens. Then it runs once more with no pause, and there the second result is none.
+pub fn pause_anywhere<A, B>(run: concurrent fn() -> A, meanwhile: concurrent fn() -> B) -> (A, B?) {
+  // The operations are counted in a rehearsal, which leaves nothing else behind.
+  counted = sim.in_own_run(() => {
+    before = sim.file_operations()
+    _ = run()
+    copy "{sim.file_operations() - before}".bytes
+  })
+
+  count = counted.to_int() else panic("it's a number")
+  operation = each(1..=count + 1)
+  (result, found) = sim.pause_at_file_operation(operation, 1m, run, _ => meanwhile())
+  expect (found is none) == (operation > count)  // So no operation was left out.
+  (result, found)
 }
 
 // A simulation may suspend a run for seconds as it saves a book. Nothing else excuses a failure.

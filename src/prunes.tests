@@ -1,10 +1,9 @@
 // These tests run the real main on a simulated machine.
-import sim
 import tasks
 import server/scenarios { CommandResult, run_command, start_command, wait, write_file }
 import ./helpers {
-  all_files, cut_power, did_all_it_could, drop, list, long_ago, novel, saved_book, send, spoil_book,
-  stores_json, trilogy, with_outbox, withdraw,
+  all_files, cut_power, did_all_it_could, drop, list, long_ago, novel, pause_anywhere, saved_book,
+  send, spoil_book, stores_json, trilogy, with_outbox, withdraw,
 }
 import ./shops { FakeShops, Shops, with_catalog }
 
@@ -164,16 +163,9 @@ test "wherever a prune is suspended, books that are listed meanwhile keep their 
     with scenarios {
   set_time_limit(120s)
   with_finished_rows(() => {
-    operation = each(1..=100)
-    (result, sender) = sim.pause_at_file_operation(
-      operation,
-      1m,
-      () => run_command("prune"),
-      _ => start_sending_new_edition(),
-    )
+    (result, sender) = pause_anywhere(() => run_command("prune"), () => start_sending_new_edition())
 
     expect result.exit_code == 0
-    if operation == 100 { expect sender is none }  // So no operation was left out.
     started = sender else return
     exit_code = started.wait_for_exit(1m) else panic("nothing is suspended now")
     expect did_all_it_could(CommandResult { exit_code, stderr: started.stderr() })

@@ -1,9 +1,8 @@
 // These tests run the real main on a simulated machine, where editors also write to refused/.
 import file_details
 import io
-import sim
 import server/scenarios { main_host, read_file, run_command, write_file }
-import ./helpers { cut_power, drop, files_in, list, satire, with_outbox }
+import ./helpers { cut_power, drop, files_in, list, pause_anywhere, satire, with_outbox }
 
 const original = `{"date": "2026-12-02T09:00:00+08:00", "changes": [{"action": "price", "isbn": "9787020024759", "price": 35}]}`
 const first_name = "a-ffe26aa92efd3a2d.json"
@@ -133,15 +132,8 @@ test "whenever an editor saves under the file's name, that's kept" with scenario
     expect run_command("collect").exit_code == 0
     if each(false, true) { refuse_original() }
     name = each("refused/{first_name}", "refused/{first_name}.txt")
-    operation = each(1..=110)
-    (_, saved) = sim.pause_at_file_operation(
-      operation,
-      1m,
-      () => refuse_original(),
-      _ => write_file(name, "my own words"),
-    )
+    (_, saved) = pause_anywhere(() => refuse_original(), () => write_file(name, "my own words"))
 
-    if operation == 110 { expect saved is none }  // So no operation was left out.
     if saved is not none { expect read_file(name)?.starts_with("my own words") == true }
   })
 }

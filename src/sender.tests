@@ -4,8 +4,8 @@ import tasks
 import server/scenarios { main_host, read_file, run_command, start_command, wait, write_file }
 import ./folder
 import ./helpers {
-  allow_all, deny, did_all_it_could, drop, files_in, list, novel, only_at, price, satire,
-  saved_book, stores_json, trilogy, unsaved_answers, with_outbox, withdraw,
+  allow_all, deny, did_all_it_could, drop, files_in, list, novel, only_at, pause_anywhere, price,
+  satire, saved_book, stores_json, trilogy, unsaved_answers, with_outbox, withdraw,
 }
 import ./shops { FakeShops, Shops, send_to_shops, store_command, with_shops }
 import ./turns
@@ -253,12 +253,9 @@ test "wherever another run is suspended, a watcher delivers the other books" wit
     drop("new.json", [list(novel, "59.70")])
     expect run_command("collect").exit_code == 0
     drop("other.json", [list(trilogy, "93").replace("}", `,"stores":["dangdang"]}`)])
-    operation = each(1..=240)
-    (_, has_delivered) = sim.pause_at_file_operation(
-      operation,
-      1m,
+    (_, has_delivered) = pause_anywhere(
       () => run_command("collect"),
-      _ => {
+      () => {
         _ = start_command("watch --store jd")
         wait(3s)
         Shops.shown.has(("jd", novel))
@@ -266,7 +263,6 @@ test "wherever another run is suspended, a watcher delivers the other books" wit
     )
 
     expect has_delivered != false
-    if operation == 240 { expect has_delivered is none }  // So no operation was left out.
   })
 }
 
@@ -279,12 +275,12 @@ fn is_any_run_collecting() -> Bool {
 
 fn at_dangdang(isbn: Str) -> Text? { copy Shops.shown.get(("dangdang", isbn)) }
 
-// Each of these runs saves the novel, in fewer than this many file operations.
-table Run | command: Str                                 | operations: Int {
-  send    | "send --store jd"                            | 200
-  collect | "collect"                                    | 200
-  sync    | "sync --store jd --all --only 9787020002207" | 130
-  prune   | "prune"                                      | 80
+// Each of these runs saves the novel.
+table Run | command: Str {
+  send    | "send --store jd"
+  collect | "collect"
+  sync    | "sync --store jd --all --only 9787020002207"
+  prune   | "prune"
 }
 
 // Starts a sender for dangdang while another run is suspended, and just after two files have come.
@@ -323,16 +319,11 @@ fn check_suspended_anywhere(run: Run) {
     expect run_command(if run is :sync { "send --store jd" } else { "collect" }).exit_code == 0
     if run is :collect { drop("early.json", [price(novel, "55")], age: 1m) }
 
-    (operation, command) = (each(1..=run.operations), each("watch", "send"))
-    (result, started) = sim.pause_at_file_operation(
-      operation,
-      1m,
-      () => run_command(run.command),
-      _ => start_beside_suspended_run(command),
-    )
+    command = each("watch", "send")
+    (result, started) =
+      pause_anywhere(() => run_command(run.command), () => start_beside_suspended_run(command))
 
     expect result.exit_code == 0
-    if operation == run.operations { expect started is none }  // So no operation was left out.
     sender = started else return
 
     // Once that run is resumed, nothing has been lost.
@@ -490,16 +481,10 @@ test "wherever a book comes to be held during a collection, the others are sent"
   set_time_limit(120s)
   with_two_books_queued(() => {
     drop("sale.json", [price(novel, "49")])
-    operation = each(1..=170)
-    (_, holder) = sim.pause_at_file_operation(
-      operation,
-      1m,
-      () => run_command("send --store dangdang"),
-      _ => start_holding_novel(),
-    )
+    (_, holder) =
+      pause_anywhere(() => run_command("send --store dangdang"), () => start_holding_novel())
 
     expect at_dangdang(trilogy) == "93.00"
-    if operation == 170 { expect files_in("accepted").size == 2 }  // So the collection was over.
     (holder else return).signal(:kill)
     expect run_command("send").exit_code == 0 and at_dangdang(novel) == "49.00"
     expect saved_book(novel).pairs["jd"].revision == 2

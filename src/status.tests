@@ -1,7 +1,8 @@
 import exec { Script }
-import sim
 import server/scenarios { run_command, wait, write_file }
-import ./helpers { drop, list, novel, price, send, spoil_book, trilogy, with_outbox, withdraw }
+import ./helpers {
+  drop, list, novel, pause_anywhere, price, send, spoil_book, trilogy, with_outbox, withdraw,
+}
 
 fn ending(code: Int, said: Str) -> Script { Script { code, steps: [:read_to_end, :stderr(said)] } }
 
@@ -110,15 +111,8 @@ test "the status accounts for every change that's collected as it's printed" wit
   with_outbox(() => {
     expect run_command("collect").exit_code == 0
     drop("new.json", [list(novel, "59.70"), list(trilogy, "93")])
-    operation = each(1..=40)
-    (status, collection) = sim.pause_at_file_operation(
-      operation,
-      1m,
-      () => run_command("status"),
-      _ => run_command("collect"),
-    )
+    (status, collection) = pause_anywhere(() => run_command("status"), () => run_command("collect"))
 
-    if operation == 40 { expect collection is none }  // So no operation was left out.
     expect status.exit_code == 0 and accounts_for_new_books(status.stdout)
   })
 }

@@ -1,13 +1,13 @@
 // These tests run the real main on a simulated machine.
 import json
-import sim
 import tasks
 import server/scenarios {
   CommandResult, read_file, remove_file, run_command, start_command, wait, write_file,
 }
 import ./helpers {
   all_files, cut_power, deny, did_all_it_could, drop, files_in, list, long_ago, novel, only_at,
-  price, satire, saved_book, send, spoil_book, stores_json, trilogy, unsaved_answers, withdraw,
+  pause_anywhere, price, satire, saved_book, send, spoil_book, stores_json, trilogy,
+  unsaved_answers, withdraw,
 }
 import ./shops { FakeShops, Shops, with_catalog }
 
@@ -219,15 +219,11 @@ test "wherever a sync is suspended, a file that's collected meanwhile isn't seen
     with scenarios {
   set_time_limit(120s)
   with_three_stores(() => {
-    operation = each(1..=140)
-    (result, collector) = sim.pause_at_file_operation(
-      operation,
-      1m,
+    (result, collector) = pause_anywhere(
       () => run_command("sync --store tmall --like jd"),
-      _ => start_collecting_sale(),
+      () => start_collecting_sale(),
     )
 
-    if operation == 140 { expect collector is none }  // So no operation was left out.
     if collector is some(started) { expect started.wait_for_exit(1m) == 0 }
     expect result.exit_code == 0 and books_on_sale_at_tmall() != 1
   })
@@ -316,15 +312,11 @@ test "wherever a dry run is suspended, a file that's collected meanwhile isn't s
   set_time_limit(120s)
   with_three_stores(() => {
     if each(false, true) { remove_file("state/intake.lock") }
-    operation = each(1..=50)
-    (result, collector) = sim.pause_at_file_operation(
-      operation,
-      1m,
+    (result, collector) = pause_anywhere(
       () => run_command("sync --store tmall --like jd --dry-run"),
-      _ => start_collecting_sale(),
+      () => start_collecting_sale(),
     )
 
-    if operation == 50 { expect collector is none }  // So no operation was left out.
     expect result.exit_code == 0 and result.stdout.count("¥10.00") != 1
   })
 }
