@@ -81,6 +81,9 @@ pub fn store_command() -> u8 {
   exit_code
 }
 
+// Returns the price that dangdang shows for the book.
+pub fn at_dangdang(isbn: Str) -> Text? { copy Shops.shown.get(("dangdang", isbn)) }
+
 pub fn with_shops(scene: fn()) { with_outbox(_ => store_command(), scene) }
 
 // Two books have long been on sale at dangdang and jd.
