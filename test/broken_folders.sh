@@ -3,8 +3,6 @@
 set -eu
 . "$(dirname "$0")/helpers.sh"
 
-satire=9787020024759
-
 break_folder() {
   rm -rf "$1"
   case $kind in

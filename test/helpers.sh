@@ -1,5 +1,8 @@
 # What the scripts share. Each one runs in an empty folder, with the built program in $PROGRAM.
 novel=9787020002207
+satire=9787020024759
+saga=9787506365437
+trilogy=9787536692930
 
 # wait_for TEST...: waits up to half a minute for the test to pass.
 wait_for() {

@@ -3,9 +3,6 @@
 set -eu
 . "$(dirname "$0")/helpers.sh"
 
-satire=9787020024759
-saga=9787506365437
-trilogy=9787536692930
 cat > stores.json <<'END'
 {"a": {"accepts": "fields", "command": ["sh", "-c", "cat >> arrived"]},
  "b": {"accepts": "records", "command": ["sh", "b"]}}

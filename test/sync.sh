@@ -3,9 +3,6 @@
 set -eu
 . "$(dirname "$0")/helpers.sh"
 
-satire=9787020024759
-saga=9787506365437
-trilogy=9787536692930
 old_stores='"dd": {"accepts": "fields", "command": ["sh", "-c", "cat > /dev/null"]},
             "jd": {"accepts": "fields", "command": ["sh", "jd"]}'
 echo "{$old_stores}" > stores.json

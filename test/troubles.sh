@@ -3,9 +3,6 @@
 set -eu
 . "$(dirname "$0")/helpers.sh"
 
-satire=9787020024759
-trilogy=9787536692930
-
 # commands_are A B: the stores a and b read their line, and then run these.
 commands_are() {
   echo "{\"a\": {\"accepts\": \"fields\", \"command\": [\"sh\", \"-c\", \"cat > /dev/null; $1\"]},
