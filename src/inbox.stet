@@ -17,7 +17,7 @@ pub fn survey() -> List<Arrival> {
   // All the files are judged at one moment, so none is due while one that comes before it isn't.
   now = Clock.now()
 
-  inbox = folder.open_shared("inbox") else return []
+  inbox = folder.open_shared(folder.inbox_path) else return []
   var arrivals = List<Arrival>()
   for name in inbox.list_names() {
     if name.starts_with(".") { continue }

@@ -18,8 +18,6 @@ import ./refusals { Refusals }
 import ./stores { StoreName }
 import ./turns { Turn }
 
-pub const books_path: Path = "state/books"
-
 // `held_book` is one that another run was holding, so that a file had to wait.
 data Outcome { all_accepted: Bool = true, held_book: Isbn? = none }
 
@@ -42,7 +40,7 @@ pub fn collect_to_the_end(stores: [StoreName]) -> Bool {
     outcome = run_in_new_turn(stores, turn_wait: forever)
     if not outcome.all_accepted { all_accepted = false }
     isbn = outcome.held_book else return all_accepted
-    _ = folder.is_held(isbn, wait: forever)
+    folder.wait_for_book(isbn)
   }
 }
 
@@ -71,7 +69,7 @@ fn completes<E: Shown>(collect: fn() -> Outcome fails E) -> Bool {
 // If another run still has its turn after `turn_wait`, the inbox is left to that one.
 fn run_in_new_turn(stores: [StoreName], turn_wait: Duration) -> Outcome {
   turn = turns.begin(turn_wait) catch io.Error { reason: :busy, .. } { return Outcome {} }
-  run(turn, stores, folder.patience)
+  run(turn, stores, folder.book_patience)
 }
 
 fn run(_turn: Turn, stores: [StoreName], book_wait: Duration) -> Outcome {
@@ -90,11 +88,11 @@ fn run(_turn: Turn, stores: [StoreName], book_wait: Duration) -> Outcome {
 fn Collection.take_files(edit self) {
   if plans.load_unfinished() is some(plan) { plans.carry_out(plan, @book_wait) }
 
-  taken = io.Folder.open_to_edit("state/taken")
+  taken = io.Folder.open_to_edit(folder.taken_path)
   for name in taken.list_names() {
     // The run that moved it here may have been killed before the move reached the disk.
     taken.sync()
-    io.sync("inbox")
+    io.sync(folder.inbox_path)
     @accept_or_refuse(taken, name)
   }
 
@@ -116,8 +114,9 @@ fn Collection.move_from_inbox(edit self, arrival: Arrival, taken: io.Folder) -> 
 
   // A run may have been killed before its refusal reached the disk. After a power cut, that file
   // would be judged again, against the books as this one leaves them.
-  io.sync("refused")
-  io.Folder.open_to_edit("inbox").rename_new(arrival.name, arrival.name, into: taken) catch e {
+  io.sync(folder.refused_path)
+  io.Folder.open_to_edit(folder.inbox_path)
+      .rename_new(arrival.name, arrival.name, into: taken) catch e {
     if e.reason is :missing { return false }  // Its editor has taken it back.
     if e.reason is not :denied { fail e }
     Log.line("can't take {e}")

@@ -91,6 +91,9 @@ fn Command.named_stores(self) -> List<StoreName> {
 
 // Returns false if some of the work wasn't done.
 fn run(command: Command, stores: Stores) -> Bool {
+  // A prune collects nothing.
+  claim if command is :prune(_) { intake.run never called }
+
   var is_set_up = true
   if command is not :status(_) | :sync(Sync { dry_run: true, .. }) {
     is_set_up = folder.create_inbox()

@@ -8,15 +8,12 @@ import json { Json }
 import ./books { Book }
 import ./change_files { ChangeFile, Invalid, Isbn }
 import ./folder
-import ./intake
 import ./stores { StoreName }
 
 // It has its own list of stores, since the operator's may change before a crashed run is finished.
 pub data Plan { file: Text, contents: List<u8>, stores: List<StoreName> }
 
 Plan is Json { is_saved = true }
-
-const plan_path: Path = "state/plan.json"
 
 // Fails with Invalid unless the whole plan can be carried out. Senders can't change that meanwhile,
 // since it doesn't depend on what has been delivered.
@@ -46,12 +43,12 @@ pub fn check(plan: Plan) {
 }
 
 fn damaged_plan(reason: Str) -> folder.Damaged {
-  folder.Damaged { file: "state/plan.json", reason }
+  folder.Damaged { file: "{folder.plan_path}", reason }
 }
 
 // Returns the plan of a file that a run has begun to queue and not finished.
 pub fn load_unfinished() -> Plan? {
-  saved = io.read(plan_path) catch io.Error { reason: :missing, .. } { return none }
+  saved = io.read(folder.plan_path) catch io.Error { reason: :missing, .. } { return none }
   json.decode_saved<Plan>(saved) catch e { fail damaged_plan("{e}") }
 }
 
@@ -71,16 +68,16 @@ pub fn Plan.applied_to(self, changes: ChangeFile, isbn: Isbn, book: Book) -> Boo
 // Queues a checked plan's changes, and files it among the accepted.
 pub fn carry_out(plan: Plan, book_wait: Duration) {
   // The plan is on the disk before any book changes, and stays until all of them are there too.
-  claim before folder.update_book(_, _, _) { io.save(plan_path, _, _) returned _ }
+  claim before folder.update_book(_, _, _) { io.save(folder.plan_path, _, _) returned _ }
   claim before folder.update_book(_, _, _) { io.sync never called }
   claim before io.remove(_, _) {
-    io.sync(intake.books_path) returned _ and folder.update_book never failed
+    io.sync(folder.books_path) returned _ and folder.update_book never failed
   }
 
   changes = plan.changes()
 
   // An unfinished plan is saved again too, since its first save may not have reached the disk.
-  io.save(plan_path, json.encode(plan))
+  io.save(folder.plan_path, json.encode(plan))
 
   for isbn, _ in changes.edits {
     folder.update_book(isbn, book_wait, (edit book) => {
@@ -88,9 +85,9 @@ pub fn carry_out(plan: Plan, book_wait: Duration) {
     })
   }
 
-  io.sync(intake.books_path)  // A run that was killed may have replaced a book without this.
-  io.make_folders("accepted")
-  io.save("accepted/{plan.file}", plan.contents)
-  io.remove(plan_path)
+  io.sync(folder.books_path)  // A run that was killed may have replaced a book without this.
+  io.make_folders(folder.accepted_path)
+  io.save("{folder.accepted_path}/{plan.file}", plan.contents)
+  io.remove(folder.plan_path)
   Log.line("accepted {plan.file}")
 }

@@ -6,17 +6,15 @@ import io
 import unicode
 import ./change_files { Isbn }
 import ./folder
-import ./intake
 import ./stores { StoreName }
 
 const heading: List<Text> = ["ISBN", "STORE"]
 
 // Returns false if a book had to be left out.
 pub fn run(only_store: StoreName?) -> Bool {
-  // It collects nothing and sends nothing, and the books are on the disk before it succeeds.
+  // It sends nothing, and the books are on the disk before it succeeds.
   claim never uses programs
-  claim intake.run never called
-  claim if succeeds { io.sync(intake.books_path) returned _ }
+  claim if succeeds { io.sync(folder.books_path) returned _ }
 
   var rows: List<List<Text>> = [heading], is_complete = true
   for isbn in folder.list_books() {
@@ -29,7 +27,7 @@ pub fn run(only_store: StoreName?) -> Bool {
     for store in removed { rows.push([isbn, store]) }
   }
 
-  io.sync(intake.books_path)  // A prune that was killed may have replaced a book without this.
+  io.sync(folder.books_path)  // A prune that was killed may have replaced a book without this.
   io.with_stdout(add => add("{unicode.format_table(rows, [])}rows removed: {rows.size - 1}\n"))
   is_complete
 }

@@ -7,6 +7,9 @@ import tasks
 import ./filed_names
 import ./folder
 
+// How long to wait for an editor's program to unlock a reason's file, which holds up the inbox.
+const reason_wait = 3s
+
 // A file whose name is in use gets a number. Any of the names before it may be free again by now,
 // so those are found by listing the folder, once in a collection.
 pub type Refusals { numbered: List<Text>? = none }
@@ -36,7 +39,7 @@ pub fn Refusals.add(
 
   claim before io.Folder.remove(place, _, _) { place.handle == taken.handle }
 
-  refused = io.Folder.open_or_create("refused")
+  refused = io.Folder.open_or_create(folder.refused_path)
   kept = if contents is some(bytes) and @find_copy(refused, file, bytes) is some(earlier) {
     refused.sync(earlier)  // It's about to be the only one.
     refused.sync()
@@ -119,7 +122,7 @@ fn save_reason(refused: io.Folder, reason_file: Str, reason: Str) -> Bool {
 fn add_reason(refused: io.Folder, reason_file: Str, reason: Str) {
   if save_reason(refused, reason_file, reason) { return }
 
-  tasks.limit_waits(folder.patience, () => {
+  tasks.limit_waits(reason_wait, () => {
     if not refused.read(reason_file).contains("{reason}\n") {
       refused.append_lines(reason_file, "{reason}\n")
     }

@@ -140,7 +140,7 @@ fn check_on_locked_pair(isbn: Isbn, name: StoreName, store: Store, pace: Pace) -
   if not folder.load_book(isbn).is_pending(name) { return Visit {} }
 
   // Its sender may have been suspended as it saved the book. That's reported like any held book.
-  if folder.is_held(isbn, folder.patience) { fail folder.Held { isbn } }
+  if folder.is_held(isbn, folder.book_patience) { fail folder.Held { isbn } }
 
   // A process that outlives its supervisor keeps the lock, with nobody to enforce its time limit.
   overdue = Duration.from_seconds(store.timeout_seconds) + time_to_stop
@@ -185,7 +185,7 @@ fn deliver_next(isbn: Isbn, name: StoreName, store: Store, pace: Pace) -> Attemp
     ended = commands.run(name, store, isbn, delivery, lock, is_repeat)
 
     now = Clock.now()
-    is_recorded = folder.update_book(isbn, folder.patience, (edit book) => {
+    is_recorded = folder.update_book(isbn, folder.book_patience, (edit book) => {
       book.finish(name, delivery, ended, now)
     }) catch folder.Held(held) {
       Log.line("{isbn} {name}: the answer wasn't saved, so the change will be sent again")
@@ -193,10 +193,7 @@ fn deliver_next(isbn: Isbn, name: StoreName, store: Store, pace: Pace) -> Attemp
     }
 
     if not is_recorded {
-      fail folder.Damaged {
-        file: "state/books/{isbn}.json",
-        reason: "it was replaced during a delivery",
-      }
+      fail folder.damaged_book(isbn, "it was replaced during a delivery")
     }
 
     ended
@@ -224,7 +221,7 @@ fn record_attempt(isbn: Isbn, name: StoreName, store: Store, pace: Pace) -> Deli
   }
 
   now = Clock.now()
-  folder.update_book(isbn, folder.patience, (edit book) => {
+  folder.update_book(isbn, folder.book_patience, (edit book) => {
     if book.is_due(name, pace, now) { book.start(name, store.accepts) } else { none }
   })
 }

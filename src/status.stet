@@ -116,13 +116,13 @@ fn inbox_rows() -> List<List<Text>> {
 
 // If the run that took one of these was stopped, it stays here until the next collection.
 fn taken_rows() -> List<List<Text>> {
-  names = io.list_names("state/taken") catch io.Error { reason: :missing, .. } { return [] }
+  names = io.list_names(folder.taken_path) catch io.Error { reason: :missing, .. } { return [] }
   names.map(name => [name, "its changes may not all be in the table yet"])
 }
 
 // Editors remove these as they deal with them, so any of it may be missing.
 fn refused_rows() -> List<List<Text>> {
-  refused = folder.open_shared("refused") else return []
+  refused = folder.open_shared(folder.refused_path) else return []
   refused.list_names().filter(name => name.ends_with(".json")).map(name => {
     reason = refused.read_text(filed_names.reason_for(name)) catch e { "{e}" }
     [name, reason.trim().lines().join("; ")]

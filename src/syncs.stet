@@ -65,16 +65,16 @@ fn queue(request: Request, stores: [StoreName]) -> Report {
   }
 
   // The books are on the disk before it ends.
-  claim after queue_book(_, _) returned _ { io.sync(intake.books_path) called }
-  claim if succeeds { io.sync(intake.books_path) returned _ }
+  claim after queue_book(_, _) returned _ { io.sync(folder.books_path) called }
+  claim if succeeds { io.sync(folder.books_path) returned _ }
 
   // It lasts to the end, so that no file is collected between one book and the next.
   turn = turns.begin(forever)
   is_collected = intake.collect_for_sync(turn, stores)
 
   // A file whose refusal wasn't on the disk would be judged again, against what this has queued.
-  io.sync("refused")
-  io.sync("state/taken")
+  io.sync(folder.refused_path)
+  io.sync(folder.taken_path)
 
   unfinished = unfinished_file()
   report = request.visit(folder.list_books(), isbn => {
@@ -82,7 +82,7 @@ fn queue(request: Request, stores: [StoreName]) -> Report {
     queue_book(request, isbn)
   })
 
-  io.sync(intake.books_path)  // A sync that was killed may have replaced a book without this.
+  io.sync(folder.books_path)  // A sync that was killed may have replaced a book without this.
   Report { ..report, is_complete: report.is_complete and is_collected }
 }
 

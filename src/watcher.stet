@@ -38,7 +38,7 @@ pub fn run(stores: Stores, only_store: StoreName?) {
 
   // The watch begins before the first scan, so that no change can fall between the two.
   var watcher = Watcher {
-    changes: file_watch.watch_tree("state/books", []),
+    changes: file_watch.watch_tree(folder.books_path, []),
     sender: Sender.new(stores, only_store, :backing_off),
     next_collection: Clock.monotonic(),
     next_rescan: Clock.monotonic(),
@@ -79,7 +79,7 @@ fn Watcher.changed_books(edit self) -> Set<Isbn> {
   tasks.limit_waits(20ms, () => {
     while @changes.next() is some(batch) {
       for change in batch {
-        if change.kind is :watch_ended { fail io.error("state/books", :missing) }
+        if change.kind is :watch_ended { fail io.error(folder.books_path, :missing) }
         if change.kind is :events_lost { needs_rescan = true }
         if folder.book_named(system.decode_file_name(change.name)) is some(isbn) {
           changed.add(isbn)
