@@ -3,12 +3,13 @@
 // A prune changes nothing that a collection, a sync or a sender decides by, so it takes no lock but
 // the one for saving a book.
 import io
-import unicode
+import ./books { Book }
 import ./change_files { Isbn }
 import ./folder
 import ./stores { StoreName }
+import ./walks { Row }
 
-const heading: List<Text> = ["ISBN", "STORE"]
+const heading: Row = ["ISBN", "STORE"]
 
 // Returns false if a book had to be left out.
 pub fn run(only_store: StoreName?) -> Bool {
@@ -16,28 +17,15 @@ pub fn run(only_store: StoreName?) -> Bool {
   claim never uses programs
   claim if succeeds { io.sync(folder.books_path) returned _ }
 
-  var rows: List<List<Text>> = [heading], is_complete = true
-  for isbn in folder.list_books() {
-    removed = prune_book(isbn, only_store) catch e {
-      Log.line("{e}")
-      is_complete = false
-      continue
-    }
+  report = walks.gather_and_flush(folder.list_books(), isbn => {
+    walks.update_if_needed(isbn, (edit book) => prune_book(isbn, edit book, only_store))
+  })
 
-    for store in removed { rows.push([isbn, store]) }
-  }
-
-  io.sync(folder.books_path)  // A prune that was killed may have replaced a book without this.
-  io.with_stdout(add => add("{unicode.format_table(rows, [])}rows removed: {rows.size - 1}\n"))
-  is_complete
+  report.print(heading, "rows removed")
+  report.is_complete
 }
 
-// Returns the stores whose rows were removed.
-fn prune_book(isbn: Isbn, only_store: StoreName?) -> List<StoreName> {
-  // Most books have no finished row, and reading one is much quicker than updating it.
-  var seen = folder.load_book(isbn)
-  if seen.prune(only_store).is_empty() { return [] }
-
-  // Another run may have changed the book since, so it's judged again.
-  folder.update_book(isbn, forever, (edit book) => book.prune(only_store))
+// Returns a row for each one that was removed.
+fn prune_book(isbn: Isbn, edit book: Book, only_store: StoreName?) -> List<Row> {
+  book.prune(only_store).map(store => [isbn, store])
 }
