@@ -52,7 +52,7 @@ pub fn run(
       book == isbn
         and at == name
         and Mark.limits(mark) returned started.limits
-        and (not is_repeat or Mark.end_processes(mark, 0s) returned _)
+        and (not is_repeat or Mark.end_processes(mark, none) returned _)
     }
   }
 
@@ -75,7 +75,7 @@ pub fn run(
 
   mark = Mark.of(isbn, name) catch e { return :no_answer("{e}") }
   if is_repeat {
-    _ = mark.end_processes(age: 0s) catch e { return :no_answer("{e}") }
+    _ = mark.end_processes(min_age: none) catch e { return :no_answer("{e}") }
   }
 
   :ok(lock_copy) = Exec.from_file(lock.file, 0)

@@ -25,6 +25,12 @@ const carriers: List<unix.Resource> = [:file_size, :heap]
 // A process that's killed ends at once, unless it's stuck in a disk call.
 const time_to_end = 3s
 
+// Linux gives a process's start time in hundredths of a second.
+const start_time_unit = 10ms
+
+// What a look at a process finds. One that has gone may have had the mark or not.
+type Sighting = marked | unmarked | gone
+
 pub data StillRunning { reason: Text }
 
 pub StillRunning is Shown {
@@ -47,9 +53,11 @@ pub fn Mark.limits(self) -> List<exec.ResourceLimit> {
   })
 }
 
-// Kills the marked processes that have run for at least `age`, and waits until they have ended.
-// Returns false if there were none.
-pub fn Mark.end_processes(self, age: Duration) -> Bool {
+// Kills the marked processes, and waits until they have ended. Returns false if there were none.
+//
+// `min_age` spares those that haven't run for that long. To end them all, pass none rather than 0s.
+// An age comes from two of the system's clocks, and if those disagreed it could be below 0.
+pub fn Mark.end_processes(self, min_age: Duration?) -> Bool {
   tasks.limit_waits(time_to_end, () => {
     var seen = Set<Int>(), has_ended_any = false, may_have_missed = true
 
@@ -58,9 +66,14 @@ pub fn Mark.end_processes(self, age: Duration) -> Bool {
       may_have_missed = false
       for pid in list_processes().filter(each => not seen.has(each)) {
         seen.add(pid)
-        is_marked = @is_on(pid)
-        if is_marked != false { may_have_missed = true }
-        if is_marked == true and @end_process(pid, age) { has_ended_any = true }
+        match @look_at(pid) {
+          :unmarked => {}
+          :gone => may_have_missed = true
+          :marked => {
+            may_have_missed = true
+            if @end_process(pid, min_age) { has_ended_any = true }
+          }
+        }
       }
     }
 
@@ -76,21 +89,22 @@ fn list_processes() -> List<Int> {
   names.filter_map(name => name.to_int()).filter(pid => pid > 1).sorted()
 }
 
-// Returns none if the process has ended.
-fn Mark.is_on(self, pid: Int) -> Bool? {
+fn Mark.look_at(self, pid: Int) -> Sighting {
   limits = io.read("/proc/{pid}/limits") catch e {
-    if e.reason is :denied { return false }  // The system hides other users' processes.
+    if e.reason is :denied { return :unmarked }  // The system hides other users' processes.
     if Process.is_alive(pid) { fail e }
-    return none
+    return :gone
   }
 
-  if limits.is_empty() { none } else { limits.contains(" {@bytes} ") }
+  if limits.is_empty() { return :gone }  // It ended after the file was opened.
+  if limits.contains(" {@bytes} ") { :marked } else { :unmarked }
 }
 
-fn Mark.end_process(self, pid: Int, age: Duration) -> Bool {
+// Returns false if the process is spared, or has gone by itself.
+fn Mark.end_process(self, pid: Int, min_age: Duration?) -> Bool {
   // Nothing but a process with this mark is ever signaled.
   claim before ProcessControl.signal_exact(target, _, _) {
-    target == pid and Mark.is_on(_, pid) returned some(true)
+    target == pid and Mark.look_at(_, pid) returned :marked
   }
 
   started = match Machine.process(pid) {
@@ -99,12 +113,10 @@ fn Mark.end_process(self, pid: Int, age: Duration) -> Bool {
     :failed(reason) => fail process_error(pid, reason)
   }
 
-  // Both are counted from the machine's boot.
-  lifetime = Duration.from_ms(Process.read_clock(:since_boot) / 1_000_000 - started * 10)
-  if age > 0s and lifetime < age { return false }
+  if min_age is some(least) and age_of(started) < least { return false }
 
   // Another process may have been given the pid since the mark was seen.
-  if @is_on(pid) != true { return false }
+  if @look_at(pid) is not :marked { return false }
 
   if ProcessControl.signal_exact(pid, started, :kill) is :failed(reason) {
     if reason is :missing { return false }
@@ -113,6 +125,12 @@ fn Mark.end_process(self, pid: Int, age: Duration) -> Bool {
 
   if ProcessControl.wait_for_exit(pid, started) is not :exited { fail process_error(pid, :busy) }
   true
+}
+
+// The start time and this clock both count from the machine's boot.
+fn age_of(start_time: Int) -> Duration {
+  nanoseconds = Process.read_clock(:since_boot)
+  Duration.from_ms(nanoseconds / 1_000_000) - start_time_unit * start_time
 }
 
 fn process_error(pid: Int, reason: system.FsError) -> io.Error { io.error("/proc/{pid}", reason) }

@@ -144,7 +144,8 @@ fn check_on_locked_pair(isbn: Isbn, name: StoreName, store: Store, pace: Pace) -
 
   // A process that outlives its supervisor keeps the lock, with nobody to enforce its time limit.
   overdue = Duration.from_seconds(store.timeout_seconds) + time_to_stop
-  if Mark.of(isbn, name).end_processes(overdue) { drain(isbn, name, store, pace) } else { Visit {} }
+  if not Mark.of(isbn, name).end_processes(min_age: overdue) { return Visit {} }
+  drain(isbn, name, store, pace)
 }
 
 fn deliver_next(isbn: Isbn, name: StoreName, store: Store, pace: Pace) -> Attempt {
