@@ -19,7 +19,7 @@ import ./stores { StoreName }
 import ./turns { Turn }
 
 // `held_book` is one that another run was holding, so that a file had to wait.
-data Outcome { all_accepted: Bool = true, held_book: Isbn? = none }
+data Summary { all_accepted: Bool = true, held_book: Isbn? = none }
 
 // One turn's work. It waits up to `book_wait` for each book.
 type Collection {
@@ -28,7 +28,7 @@ type Collection {
   accepted: Accepted = Accepted.new(),
   refusals: Refusals = Refusals.new(),
   holdups: Holdups = Holdups.new(),
-  outcome: Outcome = Outcome {},
+  summary: Summary = Summary {},
 }
 
 // Takes every file that's ready, however long that takes, as the `collect` command does. It waits
@@ -37,9 +37,9 @@ type Collection {
 pub fn collect_to_the_end(stores: [StoreName]) -> Bool {
   var all_accepted = true
   loop {
-    outcome = run_in_new_turn(stores, turn_wait: forever)
-    if not outcome.all_accepted { all_accepted = false }
-    isbn = outcome.held_book else return all_accepted
+    summary = run_in_new_turn(stores, turn_wait: forever)
+    if not summary.all_accepted { all_accepted = false }
+    isbn = summary.held_book else return all_accepted
     folder.wait_for_book(isbn)
   }
 }
@@ -57,31 +57,31 @@ pub fn collect_for_sync(turn: Turn, stores: [StoreName]) -> Bool {
 }
 
 // Trouble with the inbox is only reported, so that it doesn't stop the deliveries or the sync.
-fn completes<E: Shown>(collect: fn() -> Outcome fails E) -> Bool {
-  outcome = collect() catch e {
+fn completes<E: Shown>(collect: fn() -> Summary fails E) -> Bool {
+  summary = collect() catch e {
     if not tasks.is_canceled() { Log.line("can't collect: {e}") }
     return false
   }
 
-  outcome.all_accepted and outcome.held_book is none
+  summary.all_accepted and summary.held_book is none
 }
 
 // If another run still has its turn after `turn_wait`, the inbox is left to that one.
-fn run_in_new_turn(stores: [StoreName], turn_wait: Duration) -> Outcome {
-  turn = turns.begin(turn_wait) catch io.Error { reason: :busy, .. } { return Outcome {} }
+fn run_in_new_turn(stores: [StoreName], turn_wait: Duration) -> Summary {
+  turn = turns.begin(turn_wait) catch io.Error { reason: :busy, .. } { return Summary {} }
   run(turn, stores, folder.book_patience)
 }
 
-fn run(_turn: Turn, stores: [StoreName], book_wait: Duration) -> Outcome {
+fn run(_turn: Turn, stores: [StoreName], book_wait: Duration) -> Summary {
   claim before io.update(_, _, wait, _) { wait <= book_wait }
 
   var collection = Collection { stores, book_wait }
   collection.take_files() catch folder.Held(held) {
     Log.line("can't finish collecting yet: {held}")
-    collection.outcome.held_book = held.isbn
+    collection.summary.held_book = held.isbn
   }
 
-  collection.outcome
+  collection.summary
 }
 
 // What a stopped run has left is finished first, so that no file overtakes it.
@@ -108,7 +108,7 @@ fn Collection.move_from_inbox(edit self, arrival: Arrival, taken: io.Folder) -> 
   // If it were taken now, all the later files would have to wait with it.
   if arrival.readiness is :due(_, isbns) and @holdups.find(isbns, @book_wait) is some(held) {
     Log.line("left {arrival.name} in the inbox: {folder.Held { isbn: held }}")
-    @outcome.held_book = held
+    @summary.held_book = held
     return false
   }
 
@@ -120,7 +120,7 @@ fn Collection.move_from_inbox(edit self, arrival: Arrival, taken: io.Folder) -> 
     if e.reason is :missing { return false }  // Its editor has taken it back.
     if e.reason is not :denied { fail e }
     Log.line("can't take {e}")
-    @outcome.all_accepted = false
+    @summary.all_accepted = false
     return false
   }
 
@@ -169,7 +169,7 @@ fn Collection.accept_or_refuse(edit self, taken: io.Folder, name: Str) {
     plan = Plan { file, contents, stores: @stores }
     plans.check(plan) catch Invalid { reason } {
       @refusals.add(taken, name, file, contents, reason)
-      @outcome.all_accepted = false
+      @summary.all_accepted = false
       return
     }
 
@@ -182,5 +182,5 @@ fn Collection.accept_or_refuse(edit self, taken: io.Folder, name: Str) {
 
 fn Collection.refuse_unread(edit self, taken: io.Folder, name: Str, reason: Str) {
   @refusals.add(taken, name, filed_names.for_unread(name), none, reason)
-  @outcome.all_accepted = false
+  @summary.all_accepted = false
 }
